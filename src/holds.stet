@@ -1,0 +1,130 @@
+// Holds, and the time that's free of them. Each function looks only at the holds whose kind is one
+// of `kinds`. Holds may overlap, and have to be in order of their start.
+
+// A hold on one record. It's in force at `from`, and no longer is at `until`, which is none if it
+// hasn't been released.
+pub data Hold { kind: Text, from: Moment, until: Moment? = none }
+
+// Returns the first moment, at or after `from`, when no hold is in force. Returns none if there's
+// no such moment.
+internal fn first_free(holds: [Hold], kinds: [Text], from: Moment) -> Moment? {
+  proved require is_in_order(holds)
+  claim if result is some(free) { from <= free and not is_held(holds, kinds, free) }
+  claim every at: Moment {
+    if from <= at and not is_held(holds, kinds, at) { is_reached(result, at) }
+  }
+
+  var free = from
+  for hold in holds {
+    if hold.from > free { break }
+    if kinds.has(hold.kind) { free = max(free, try hold.until) }
+  }
+
+  free
+}
+
+// Returns the first moment by which `length` of free time has passed since `from`. Returns none if
+// that never happens.
+internal fn after_free_time(
+  holds: [Hold],
+  kinds: [Text],
+  from: Moment,
+  length: Duration,
+) -> Moment? {
+  proved require is_in_order(holds)
+  claim if result is some(end) { from <= end }
+  claim every at: Moment {
+    if from <= at {
+      is_reached(result, at) == (free_time(holds, kinds, from, at) >= length.micros())
+    }
+  }
+
+  if length <= 0s { return from }
+
+  var reached = from, left = length
+  for index, hold in holds {
+    invariant from <= reached and left > 0s
+    invariant free_time(holds, kinds, from, reached) == length.micros() - left.micros()
+    invariant every i in 0..index {
+      if kinds.has(holds[i].kind) { is_reached(holds[i].until, reached) }
+    }
+
+    if hold.from - reached >= left { break }
+    if not kinds.has(hold.kind) { continue }
+    if hold.from > reached {
+      proof time_passes_while_free(holds, kinds, from, reached, hold.from)
+      left -= hold.from - reached
+      reached = hold.from
+      prove free_time(holds, kinds, from, reached) == length.micros() - left.micros()
+    }
+
+    reached = max(reached, try hold.until)
+  }
+
+  proof time_passes_while_free(holds, kinds, from, reached, reached + left)
+  prove free_time(holds, kinds, from, reached + left)
+    == free_time(holds, kinds, from, reached) + ((reached + left) - reached).micros()
+
+  // Adding a Duration would clamp the sum to the last Moment, which is too early.
+  Moment.checked_from_micros(reached.micros() + left.micros())
+}
+
+// The claims are written in these terms.
+
+internal spec fn is_in_order(holds: [Hold]) -> Bool {
+  every j in 0..holds.size {
+    every i in 0..j { holds[i].from <= holds[j].from }
+  }
+}
+
+// Whether a deadline has come by `at`. A deadline of none never comes.
+internal spec fn is_reached(deadline: Moment?, at: Moment) -> Bool {
+  deadline is some(moment) and moment <= at
+}
+
+internal spec fn is_held(holds: [Hold], kinds: [Text], at: Moment) -> Bool {
+  any hold in holds {
+    kinds.has(hold.kind) and hold.from <= at and not is_reached(hold.until, at)
+  }
+}
+
+// Counts the microseconds in from..to when no hold is in force.
+internal spec fn free_time(holds: [Hold], kinds: [Text], from: Moment, to: Moment) -> Int {
+  decreases to.micros() - from.micros()
+  claim 0 <= result <= max(to.micros() - from.micros(), 0)
+
+  if to <= from { return 0 }
+  free_time(holds, kinds, from, to - 1us) + if is_held(holds, kinds, to - 1us) { 0 } else { 1 }
+}
+
+proof fn time_passes_while_free(holds: [Hold], kinds: [Text], from: Moment, a: Moment, b: Moment) {
+  require from <= a <= b
+  require every at: Moment {
+    if a <= at < b { not is_held(holds, kinds, at) }
+  }
+
+  decreases b.micros() - a.micros()
+  claim every at: Moment {
+    if a <= at <= b {
+      free_time(holds, kinds, from, at) == free_time(holds, kinds, from, a) + (at - a).micros()
+    }
+  }
+
+  if a < b { time_passes_while_free(holds, kinds, from, a, b - 1us) }
+}
+
+proof fn time_stops_while_held(holds: [Hold], kinds: [Text], from: Moment, a: Moment, b: Moment) {
+  about free_time(holds, kinds, from, a), free_time(holds, kinds, from, b)
+
+  require a <= b
+  decreases b.micros() - a.micros()
+
+  claim free_time(holds, kinds, from, a) <= free_time(holds, kinds, from, b)
+  claim if every at: Moment {
+    if a <= at < b { is_held(holds, kinds, at) }
+  } {
+    free_time(holds, kinds, from, a) == free_time(holds, kinds, from, b)
+  }
+
+  if a < b { time_stops_while_held(holds, kinds, from, a, b - 1us) }
+}
