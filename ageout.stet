@@ -3,8 +3,12 @@
 
 pub module
 
+import ./src/history
 import ./src/holds
+import ./src/limits
 
+pub type Limit = limits.Limit
+pub type Event = history.Event
 pub type Hold = holds.Hold
 
 // A day is always 24 hours, whatever the time zone.

@@ -128,3 +128,21 @@ proof fn time_stops_while_held(holds: [Hold], kinds: [Text], from: Moment, a: Mo
 
   if a < b { time_stops_while_held(holds, kinds, from, a, b - 1us) }
 }
+
+// Starting earlier, or heeding fewer kinds of hold, never leaves less free time.
+internal proof fn no_less_free_time(
+  holds: [Hold],
+  kinds: [Text],
+  from: Moment,
+  fewer_kinds: [Text],
+  earlier: Moment,
+  to: Moment,
+) {
+  require earlier <= from, every kind in fewer_kinds { kinds.has(kind) }
+  decreases to.micros() - from.micros()
+  claim free_time(holds, fewer_kinds, earlier, to) >= free_time(holds, kinds, from, to)
+
+  if from < to {
+    no_less_free_time(holds, kinds, from, fewer_kinds, earlier, to - 1us)
+  }
+}

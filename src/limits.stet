@@ -1,0 +1,81 @@
+// A limit on how long detail is kept, and the clock that measures it.
+import ./history { History }
+import ./holds { after_free_time, free_time, is_reached, no_less_free_time }
+
+// The limit's clock starts at the first event that's named `after`, and the limit expires once the
+// clock has run for `keep`. Until then, each event in `restarted_by` sets the clock back to zero.
+pub data Limit { keep: Duration, after: Text, restarted_by: List<Text> = [] }
+
+// Returns when the limit expires, or none if it never does. The holds in `paused_by` stop its
+// clock.
+//
+// This doesn't depend on when anyone looks. A restart that comes after the expiry is too late, even
+// if no run has happened in between, and that's what makes a late run agree with punctual ones.
+internal fn Limit.expiry(self, history: History, paused_by: [Text]) -> Moment? {
+  claim every at: Moment {
+    is_reached(result, at) == @has_expired(history, paused_by, at)
+  }
+
+  start = try history.events.first_where(event => event.name == @after)
+  var zero = start.at, end = after_free_time(history.holds, paused_by, zero, @keep)
+  for index, event in history.events {
+    invariant start.at <= zero
+    invariant end == after_free_time(history.holds, paused_by, zero, @keep)
+    invariant every i in 0..index {
+      if @restarted_by.has(history.events[i].name) { history.events[i].at <= zero }
+    }
+
+    invariant every from: Moment {
+      every to: Moment {
+        if @is_used_up(history, paused_by, from, to) { zero <= from }
+      }
+    }
+
+    if end is some(moment) and moment <= event.at { break }
+    if event.at > zero and @restarted_by.has(event.name) {
+      proof none_is_quicker(self, history, paused_by, zero)
+      zero = event.at
+      end = after_free_time(history.holds, paused_by, zero, @keep)
+    }
+  }
+
+  proof none_is_quicker(self, history, paused_by, zero)
+  prove if end is some(moment) { @is_used_up(history, paused_by, zero, moment) }
+  end
+}
+
+internal spec fn Limit.has_expired(self, history: History, paused_by: [Text], at: Moment) -> Bool {
+  any from: Moment {
+    any to: Moment { to <= at and @is_used_up(history, paused_by, from, to) }
+  }
+}
+
+// Whether the time from `from` to `to` uses up the limit: the clock had been started, nothing
+// restarted it in between, and it ran for long enough.
+internal spec fn Limit.is_used_up(
+  self,
+  history: History,
+  paused_by: [Text],
+  from: Moment,
+  to: Moment,
+) -> Bool {
+  from <= to
+    and (any event in history.events { event.name == @after and event.at <= from })
+    and (every event in history.events {
+      not (@restarted_by.has(event.name) and from < event.at < to)
+    })
+    and free_time(history.holds, paused_by, from, to) >= @keep.micros()
+}
+
+// A stretch that begins after `zero` uses the limit up no sooner than one that begins there.
+proof fn none_is_quicker(limit: Limit, history: History, paused_by: [Text], zero: Moment) {
+  claim every from: Moment {
+    every to: Moment {
+      if zero <= from and limit.is_used_up(history, paused_by, from, to) {
+        free_time(history.holds, paused_by, zero, to) >= limit.keep.micros()
+      }
+    }
+  } by {
+    no_less_free_time(history.holds, paused_by, from, paused_by, zero, to)
+  }
+}

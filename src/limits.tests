@@ -1,0 +1,46 @@
+import ./examples { day, event, hold }
+import ./history { Event }
+import ./holds { Hold }
+
+// Thirty days after delivery. A complaint restarts the clock, and a dispute pauses it.
+fn expiry(events: [Event], holds: [Hold] = [], keep: Duration = 24h * 30) -> Moment? {
+  limit = Limit { keep, after: "delivered", restarted_by: ["complaint"] }
+  limit.expiry(History(events, holds), ["dispute"])
+}
+
+test "a clock starts at its first event, in whatever order they're listed" {
+  expect expiry([]) is none
+  expect expiry([event("delivered", 20), event("delivered", 5), event("ordered", 0)]) == day(35)
+}
+
+test "a restart doesn't start a clock" {
+  expect expiry([event("complaint", 0)]) is none
+  expect expiry([event("complaint", 0), event("delivered", 10)]) == day(40)
+}
+
+test "each restart that comes in time sets the clock back" {
+  expect expiry([event("delivered", 0), event("complaint", 58), event("complaint", 29)]) == day(88)
+}
+
+test "a restart at or after the expiry is too late" {
+  expect expiry([event("delivered", 0), event("complaint", each(30, 31, 1_000_000))]) == day(30)
+  expect expiry([event("delivered", 0), event("complaint", 0)], keep: 0s) == day(0)
+}
+
+test "a pause adds its length, and so lets a later restart count" {
+  holds = [hold("dispute", 10, 20)]
+  expect expiry([event("delivered", 0)], holds) == day(40)
+  expect expiry([event("delivered", 0), event("complaint", 35)], holds) == day(65)
+}
+
+test "a clock that's started or restarted during a pause waits at zero" {
+  holds = [hold("dispute", 10, 20)]
+  expect expiry([event("delivered", 15)], holds) == day(50)
+  expect expiry([event("delivered", 0), event("complaint", 15)], holds) == day(50)
+}
+
+test "one event can both start and restart a clock" {
+  limit = Limit { keep: 48h, after: "login", restarted_by: ["login"] }
+  history = History([event("login", 0), event("login", 1), event("login", 9)], [])
+  expect limit.expiry(history, []) == day(3)
+}
