@@ -3,10 +3,13 @@
 
 pub module
 
+import ./src/fields
 import ./src/history
 import ./src/holds
 import ./src/limits
 
+pub type Field = fields.Field
+pub type Stage = fields.Stage
 pub type Limit = limits.Limit
 pub type Event = history.Event
 pub type Hold = holds.Hold

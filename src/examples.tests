@@ -1,6 +1,8 @@
 // Shorthand for the other tests.
+import ./fields { Field, Stage }
 import ./history { Event }
 import ./holds { Hold }
+import ./limits { Limit }
 
 pub fn day(number: Int) -> Moment { Moment.epoch() + 24h * number }
 
@@ -10,4 +12,19 @@ pub fn event(name: Str, at: Int) -> Event { Event { name, at: day(at) } }
 
 pub fn hold(kind: Str, from: Int, until: Int? = none) -> Hold {
   Hold { kind, from: day(from), until: until.map(number => day(number)) }
+}
+
+pub fn limit(days: Int, after: Str = "delivered") -> Limit { Limit { keep: 24h * days, after } }
+
+// The exact address for a month, only the town for a year, and nothing afterward.
+pub fn address() -> Field {
+  Field {
+    name: "address",
+    stages: [
+      Stage { name: "exact", limits: [limit(30)] },
+      Stage { name: "town", limits: [limit(365), limit(0, after: "erasure")] },
+    ],
+    held_by: ["lawsuit"],
+    paused_by: ["dispute"],
+  }
 }

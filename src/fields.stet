@@ -1,0 +1,95 @@
+// A field's stages, and the decision about which of them it should be in.
+import ./history { History }
+import ./holds { first_free, is_held, is_reached }
+import ./limits { Limit }
+
+// One level of detail. It ends when any of its limits expires, or any limit of a later stage does,
+// since finer detail gives away the coarser. With no such limits, it lasts forever.
+pub data Stage { name: Text, limits: List<Limit> }
+
+// The stages go from the most detailed to the least, and the field is removed when the last ends.
+//
+// Both lists name kinds of hold, during which the field isn't reduced. Its clocks keep running
+// under those in `held_by`, and stop under those in `paused_by`. `held_by` has no default, so that
+// a new field isn't left out of a legal hold by accident.
+pub data Field { name: Text, stages: List<Stage>, held_by: List<Text>, paused_by: List<Text> = [] }
+
+// `stage` is a position among the field's stages, or their number if it's to be removed.
+internal data Review { stage: Size, next: Moment? }
+
+// Decides which stage a field that's in `current` should be in now, and when it's to leave that
+// one.
+internal fn Field.review(self, current: Size, history: History, now: Moment) -> Review {
+  require current <= @stages.size
+  claim current <= result.stage <= @stages.size
+  claim if @is_held(history, now) {
+    result.stage == current
+  } else {
+    every stage in current..@stages.size { (stage < result.stage) == @is_past(stage, history, now) }
+  }
+
+  claim if result.next is some(next) { now < next and @is_due(result.stage, history, next) }
+  claim every later: Moment {
+    if now <= later and @is_due(result.stage, history, later) { is_reached(result.next, later) }
+  }
+
+  kinds = @held_by + @paused_by
+  is_free = first_free(history.holds, kinds, now) == now
+
+  // `end` is the earliest expiry among the stages from `stage` on.
+  var stage = @stages.size, end: Moment? = none
+  while stage > current {
+    invariant current <= stage <= @stages.size
+    invariant every at: Moment { is_reached(end, at) == @is_past(stage, history, at) }
+    invariant not (is_free and is_reached(end, now))
+
+    expiry = @stages[stage - 1].expiry(history, @paused_by)
+    if is_free and expiry is some(moment) and moment <= now { break }
+    end = earlier(end, expiry)
+    stage -= 1
+  }
+
+  deadline = end else return Review { stage, next: none }
+  Review { stage, next: first_free(history.holds, kinds, max(deadline, now)) }
+}
+
+fn Stage.expiry(self, history: History, paused_by: [Text]) -> Moment? {
+  claim every at: Moment {
+    is_reached(result, at) == @has_expired(history, paused_by, at)
+  }
+
+  var end: Moment? = none
+  for index, limit in @limits {
+    invariant every at: Moment {
+      is_reached(end, at) == any i in 0..index { @limits[i].has_expired(history, paused_by, at) }
+    }
+
+    end = earlier(end, limit.expiry(history, paused_by))
+  }
+
+  end
+}
+
+// Returns the earlier of two deadlines, where none means never.
+internal fn earlier(a: Moment?, b: Moment?) -> Moment? {
+  if a is some(first) and b is some(second) { min(first, second) } else { a else b }
+}
+
+// The claims are written in these terms.
+
+internal spec fn Stage.has_expired(self, history: History, paused_by: [Text], at: Moment) -> Bool {
+  any limit in @limits { limit.has_expired(history, paused_by, at) }
+}
+
+internal spec fn Field.is_held(self, history: History, at: Moment) -> Bool {
+  is_held(history.holds, @held_by, at) or is_held(history.holds, @paused_by, at)
+}
+
+// Whether a stage's time is up, whatever holds are in force.
+internal spec fn Field.is_past(self, stage: Size, history: History, at: Moment) -> Bool {
+  any i in stage..@stages.size { @stages[i].has_expired(history, @paused_by, at) }
+}
+
+internal spec fn Field.is_due(self, stage: Size, history: History, at: Moment) -> Bool {
+  @is_past(stage, history, at) and not @is_held(history, at)
+}
