@@ -7,10 +7,16 @@ import ./src/fields
 import ./src/history
 import ./src/holds
 import ./src/limits
+import ./src/policy
+import ./src/problems
 
+pub type Policy = policy.Policy
 pub type Field = fields.Field
 pub type Stage = fields.Stage
 pub type Limit = limits.Limit
+pub type InvalidPolicy = problems.InvalidPolicy
+pub type PolicyProblem = problems.PolicyProblem
+
 pub type Event = history.Event
 pub type Hold = holds.Hold
 

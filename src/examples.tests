@@ -3,6 +3,7 @@ import ./fields { Field, Stage }
 import ./history { Event }
 import ./holds { Hold }
 import ./limits { Limit }
+import ./policy { Policy }
 
 pub fn day(number: Int) -> Moment { Moment.epoch() + 24h * number }
 
@@ -27,4 +28,18 @@ pub fn address() -> Field {
     held_by: ["lawsuit"],
     paused_by: ["dispute"],
   }
+}
+
+pub fn policy_of(fields: [Field]) -> Policy {
+  Policy(
+    events: ["delivered", "complaint", "erasure"],
+    holds: ["lawsuit", "dispute"],
+    fields: fields,
+  )
+}
+
+// Returns the message with which a policy is refused, or "accepted".
+pub fn verdict(fields: [Field]) -> Text {
+  _ = policy_of(fields) catch e { return "{e}" }
+  "accepted"
 }

@@ -44,6 +44,17 @@ internal fn Limit.expiry(self, history: History, paused_by: [Text]) -> Moment? {
   end
 }
 
+// Whether this limit expires no later than the other, whatever happens, if both heed the same
+// holds.
+internal fn Limit.is_as_strict_as(self, other: Limit) -> Bool {
+  // A limit of zero expires as it starts, so nothing can restart it.
+  @after == other.after
+    and @keep <= other.keep
+    and (@keep == 0s or @restarted_by.all(event => other.restarted_by.has(event)))
+}
+
+// The claims are written in these terms.
+
 internal spec fn Limit.has_expired(self, history: History, paused_by: [Text], at: Moment) -> Bool {
   any from: Moment {
     any to: Moment { to <= at and @is_used_up(history, paused_by, from, to) }

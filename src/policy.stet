@@ -1,0 +1,76 @@
+// A policy, and the checks that it has to pass before it can be used.
+import ./fields { Field, Stage }
+import ./problems { InvalidPolicy, PolicyProblem }
+
+pub type Policy {
+  pub readonly events: List<Text>,
+  pub readonly holds: List<Text>,
+  pub readonly fields: Map<Text, Field>,
+}
+
+// `events` and `holds` declare every name of an event and every kind of hold that a field or a
+// record may mention. Without them, a misspelling would leave a clock unstarted or a field
+// unprotected, and nobody would know. The failure lists all the problems that were found.
+pub fn Policy.new(events: [Text], holds: [Text], fields: [Field]) -> Policy fails InvalidPolicy {
+  var problems = List<PolicyProblem>(), by_name = Map<Text, Field>()
+  for field in fields {
+    if by_name.has(field.name) { problems.push(:repeated_field(field.name)) }
+    by_name[field.name] = field
+    problems.append(undeclared_names(field, events, holds))
+    problems.append(stage_problems(field))
+  }
+
+  for kind in holds {
+    is_used = fields.any(field => field.held_by.has(kind) or field.paused_by.has(kind))
+    if not is_used { problems.push(:unused_hold(kind)) }
+  }
+
+  if not problems.is_empty() { fail InvalidPolicy { problems } }
+  Policy { events, holds, fields: by_name }
+}
+
+fn undeclared_names(field: Field, events: [Text], holds: [Text]) -> List<PolicyProblem> {
+  var problems = List<PolicyProblem>()
+  for limit in field.stages.flat_map(stage => stage.limits) {
+    for event in [limit.after] + limit.restarted_by {
+      if not events.has(event) { problems.push_unique(:undeclared_event(field.name, event)) }
+    }
+  }
+
+  for kind in field.held_by + field.paused_by {
+    if not holds.has(kind) { problems.push_unique(:undeclared_hold(field.name, kind)) }
+  }
+
+  problems
+}
+
+fn stage_problems(field: Field) -> List<PolicyProblem> {
+  if field.stages.is_empty() { return [:no_stages(field.name)] }
+
+  var problems = List<PolicyProblem>()
+  for index, stage in field.stages {
+    if stage.limits.any(limit => limit.keep < 0s) {
+      problems.push(:negative_limit(field.name, stage.name))
+    }
+
+    for later in field.stages[index + 1..] {
+      if later.name == stage.name {
+        problems.push_unique(:repeated_stage(field.name, stage.name))
+      }
+
+      if cuts_short(later, stage) {
+        problems.push(:cut_short(field.name, stage.name, later.name))
+      }
+    }
+  }
+
+  problems
+}
+
+// Whether one of a stage's limits could never be reached. Its author probably expected the stages'
+// times to add up, and would lose the data early.
+fn cuts_short(later: Stage, stage: Stage) -> Bool {
+  stage.limits.any(limit => {
+    later.limits.any(other => other.keep < limit.keep and other.is_as_strict_as(limit))
+  })
+}

@@ -1,0 +1,54 @@
+import ./examples { address, limit, policy_of, verdict }
+
+test "a sound policy keeps its fields" {
+  expect policy_of([address()]).fields["address"] == address()
+  expect Policy([], [], []).fields.is_empty()
+}
+
+test "fields and stages need names of their own" {
+  expect verdict([address(), address()]) == "there's more than one field named address"
+
+  var field = address()
+  field.stages[1].name = "exact"
+  expect verdict([field]) == "address has more than one stage named exact"
+}
+
+test "a field needs a stage, and a limit can't be negative" {
+  expect verdict([Field { ..address(), stages: [] }]) == "address has no stages"
+
+  var field = address()
+  field.stages[0].limits = [limit(-1)]
+  expect verdict([field]) == "address (exact) has a negative limit"
+}
+
+test "every misspelled name is reported, once" {
+  var field = address()
+  for edit stage in field.stages { stage.limits[0].after = "deliverd" }
+  field.stages[1].limits[0].restarted_by = ["complant"]
+  field.held_by = ["lawsiut"]
+  field.paused_by.push("audit")
+  expect verdict([field]).split_text("; ").list() == [
+    "address names the undeclared event deliverd",
+    "address names the undeclared event complant",
+    "address names the undeclared hold lawsiut",
+    "address names the undeclared hold audit",
+    "no field names the hold lawsuit, so it would protect nothing",
+  ]
+}
+
+test "a stage can't promise more time than a later one allows" {
+  var field = address()
+  field.stages[0].limits = [limit(366)]
+  expect verdict([field])
+    == "address (exact) can't last as long as it says, since the later stage town ends sooner"
+
+  field.stages[0].limits = [each(limit(365), limit(366, after: "complaint"))]
+  expect verdict([field]) == "accepted"
+}
+
+test "a later stage may be shorter if it can be restarted" {
+  var field = address()
+  field.stages[0].limits = [limit(366)]
+  field.stages[1].limits[0].restarted_by = ["complaint"]
+  expect verdict([field]) == "accepted"
+}
