@@ -9,6 +9,7 @@ import ./src/holds
 import ./src/limits
 import ./src/policy
 import ./src/problems
+import ./src/records
 
 pub type Policy = policy.Policy
 pub type Field = fields.Field
@@ -17,8 +18,15 @@ pub type Limit = limits.Limit
 pub type InvalidPolicy = problems.InvalidPolicy
 pub type PolicyProblem = problems.PolicyProblem
 
+pub type Record<Value: Owned> = records.Record<Value>
+pub type Kept<Value: Owned> = records.Kept<Value>
 pub type Event = history.Event
 pub type Hold = holds.Hold
+pub type InvalidRecord = problems.InvalidRecord
+pub type RecordProblem = problems.RecordProblem
+
+pub type Plan = policy.Plan
+pub type Reduction = policy.Reduction
 
 // A day is always 24 hours, whatever the time zone.
 pub fn days(count: Int) -> Duration { 24h * count }

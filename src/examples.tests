@@ -4,6 +4,7 @@ import ./history { Event }
 import ./holds { Hold }
 import ./limits { Limit }
 import ./policy { Policy }
+import ./records { Kept, Record }
 
 pub fn day(number: Int) -> Moment { Moment.epoch() + 24h * number }
 
@@ -42,4 +43,27 @@ pub fn policy_of(fields: [Field]) -> Policy {
 pub fn verdict(fields: [Field]) -> Text {
   _ = policy_of(fields) catch e { return "{e}" }
   "accepted"
+}
+
+pub fn phone() -> Field {
+  Field { name: "phone", stages: [Stage { name: "full", limits: [limit(90)] }], held_by: [] }
+}
+
+// An order with an exact address and a phone number.
+pub fn order(id: Str, delivered: Int) -> Record<Text> {
+  Record {
+    id,
+    fields: Map.of_pairs([
+      ("address", Kept<Text> { stage: "exact", value: "4 Mill Lane, Ely, England" }),
+      ("phone", Kept<Text> { stage: "full", value: "555 0100" }),
+    ]),
+    events: [event("delivered", delivered)],
+  }
+}
+
+// The address, with a last stage that lasts for two years.
+pub fn address_with_country() -> Field {
+  var field = address()
+  field.stages.push(Stage { name: "country", limits: [limit(730)] })
+  field
 }

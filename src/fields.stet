@@ -14,6 +14,10 @@ pub data Stage { name: Text, limits: List<Limit> }
 // a new field isn't left out of a legal hold by accident.
 pub data Field { name: Text, stages: List<Stage>, held_by: List<Text>, paused_by: List<Text> = [] }
 
+internal fn Field.find_stage(self, name: Str) -> Size? {
+  @stages.find_where(stage => stage.name == name)
+}
+
 // `stage` is a position among the field's stages, or their number if it's to be removed.
 internal data Review { stage: Size, next: Moment? }
 

@@ -1,4 +1,6 @@
 // A policy, and the checks that it has to pass before it can be used.
+part plans
+
 import ./fields { Field, Stage }
 import ./problems { InvalidPolicy, PolicyProblem }
 

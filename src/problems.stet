@@ -1,4 +1,4 @@
-// Why a policy is refused.
+// Why a policy or a record is refused.
 
 pub data InvalidPolicy { problems: List<PolicyProblem> }
 
@@ -27,6 +27,32 @@ PolicyProblem is Shown {
       :undeclared_hold(field, kind) => "{field} names the undeclared hold {kind}"
       :unused_hold(kind) => "no field names the hold {kind}, so it would protect nothing"
       :cut_short(field, stage, later_stage) => "{field} ({stage}) can't last as long as it says, since the later stage {later_stage} ends sooner"
+    }
+  }
+}
+
+// It names the record, and never holds a field's value, so that a log doesn't become another copy.
+pub data InvalidRecord { record: Text, problem: RecordProblem }
+
+pub type RecordProblem =
+  | unknown_field(field: Text)
+  | unknown_stage(field: Text, stage: Text)
+  | unknown_event(event: Text)
+  | unknown_hold(kind: Text)
+  | backward_hold(kind: Text)
+
+InvalidRecord is Shown {
+  fn text(self) -> Text { "record {@record}: {@problem}" }
+}
+
+RecordProblem is Shown {
+  fn text(self) -> Text {
+    match self {
+      :unknown_field(field) => "the policy has no field {field}"
+      :unknown_stage(field, stage) => "{field} has no stage {stage}"
+      :unknown_event(event) => "the policy doesn't declare the event {event}"
+      :unknown_hold(kind) => "the policy doesn't declare the hold {kind}"
+      :backward_hold(kind) => "the hold {kind} ends before it begins"
     }
   }
 }
