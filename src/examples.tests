@@ -64,6 +64,6 @@ pub fn order(id: Str, delivered: Int) -> Record<Text> {
 // The address, with a last stage that lasts for two years.
 pub fn address_with_country() -> Field {
   var field = address()
-  field.stages.push(Stage { name: "country", limits: [limit(730)] })
+  field.stages.push(Stage { name: "country", limits: [limit(730), limit(0, after: "erasure")] })
   field
 }

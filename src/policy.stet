@@ -1,5 +1,5 @@
 // A policy, and the checks that it has to pass before it can be used.
-part plans
+part plans, aging
 
 import ./fields { Field, Stage }
 import ./problems { InvalidPolicy, PolicyProblem }

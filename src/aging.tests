@@ -1,0 +1,77 @@
+import ./examples { address_with_country, day, event, hold, order, phone, policy_of }
+
+fn shop() -> Policy { policy_of([address_with_country(), phone()]) }
+
+data Malformed {}
+
+// Each stage drops the first part of the address, so it can't be skipped.
+fn coarsen(_field: Str, _stage: Str, value: Text) -> Text {
+  (_, rest) = value.cut(',')
+  (rest else fail Malformed {}).trim()
+}
+
+fn contents(record: Record<Text>) -> List<Text> {
+  record.fields.map((name, kept) => "{name} ({kept.stage}): {kept.value}")
+}
+
+test "following the next time takes a record through all its stages" {
+  var record = order("a", 0)
+  expect shop().age(edit record, day(0), coarsen).next == day(30)
+  expect record == order("a", 0)
+  expect shop().age(edit record, day(30), coarsen).next == day(90)
+  expect contents(record) == ["address (town): Ely, England", "phone (full): 555 0100"]
+  expect shop().age(edit record, day(90), coarsen).next == day(365)
+  expect contents(record) == ["address (town): Ely, England"]
+  expect shop().age(edit record, day(365), coarsen).next == day(730)
+  expect contents(record) == ["address (country): England"]
+  expect shop().age(edit record, day(730), coarsen).next is none
+  expect record.fields.is_empty()
+}
+
+test "a late run coarsens one stage at a time" {
+  var record = order("a", 0)
+  _ = shop().age(edit record, day(400), coarsen)
+  expect contents(record) == ["address (country): England"]
+}
+
+test "neither an earlier time nor a backdated event brings detail back" {
+  var record = order("a", 0)
+  _ = shop().age(edit record, day(100), coarsen)
+  expect shop().age(edit record, day(1), coarsen).reductions == []
+
+  record.holds.push(hold("dispute", 0, 99))
+  expect shop().age(edit record, day(100), coarsen).reductions == []
+  expect contents(record) == ["address (town): Ely, England"]
+}
+
+test "a late run leaves a held field alone, and catches up after the hold" {
+  var punctual = Record { ..order("a", 0), holds: [hold("lawsuit", 35, 50)] }
+  var late = copy punctual
+  _ = shop().age(edit punctual, day(30), coarsen)
+  expect shop().age(edit late, day(40), coarsen) == Plan { reductions: [], next: day(50) }
+  _ = shop().age(edit late, day(50), coarsen)
+  expect late == punctual
+}
+
+test "a value that can't be coarsened changes nothing, and can still be removed" {
+  var record = order("a", 0)
+  record.fields["address"].value = "Ely, England"
+  before = record
+  expect shop().age(edit record, day(400), coarsen) fails Malformed {}
+  expect record == before
+
+  record.events.push(event("erasure", 400))
+  _ = shop().age(edit record, day(400), coarsen)
+  expect record.fields.is_empty()
+}
+
+test "a record's values can be of any type" {
+  var record = Record<Int> {
+    id: "a",
+    fields: Map.of_pairs([("address", Kept { stage: "exact", value: 90210 })]),
+    events: [event("delivered", 0)],
+  }
+
+  _ = shop().age(edit record, day(400), (_, _, code) => code / 10)
+  expect record.fields["address"].value == 902
+}
