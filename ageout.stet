@@ -15,6 +15,7 @@ pub type Policy = policy.Policy
 pub type Field = fields.Field
 pub type Stage = fields.Stage
 pub type Limit = limits.Limit
+pub type Source = fields.Source
 pub type InvalidPolicy = problems.InvalidPolicy
 pub type PolicyProblem = problems.PolicyProblem
 

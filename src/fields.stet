@@ -5,7 +5,17 @@ import ./limits { Limit }
 
 // One level of detail. It ends when any of its limits expires, or any limit of a later stage does,
 // since finer detail gives away the coarser. With no such limits, it lasts forever.
-pub data Stage { name: Text, limits: List<Limit> }
+//
+// If the field is derived from others, `reveals` says which of their detail can be learned from it
+// at this stage.
+pub data Stage { name: Text, limits: List<Limit>, reveals: List<Source> = [] }
+
+// The detail that another field has at one of its stages.
+pub data Source { field: Text, stage: Text }
+
+Source is Shown {
+  fn text(self) -> Text { "{@field} ({@stage})" }
+}
 
 // The stages go from the most detailed to the least, and the field is removed when the last ends.
 //
@@ -16,6 +26,15 @@ pub data Field { name: Text, stages: List<Stage>, held_by: List<Text>, paused_by
 
 internal fn Field.find_stage(self, name: Str) -> Size? {
   @stages.find_where(stage => stage.name == name)
+}
+
+internal fn Field.heeds(self, kind: Text) -> Bool { @held_by.has(kind) or @paused_by.has(kind) }
+
+// Returns all the limits that can end a stage.
+internal fn Field.limits_on(self, stage: Size) -> List<Limit> {
+  require stage <= @stages.size
+
+  @stages[stage..].flat_map(each => each.limits)
 }
 
 // `stage` is a position among the field's stages, or their number if it's to be removed.

@@ -6,6 +6,14 @@ import ./holds { after_free_time, free_time, is_reached, no_less_free_time }
 // clock has run for `keep`. Until then, each event in `restarted_by` sets the clock back to zero.
 pub data Limit { keep: Duration, after: Text, restarted_by: List<Text> = [] }
 
+Limit is Shown {
+  fn text(self) -> Text {
+    length = if @keep % 24h == 0s { (@keep / 24h).with_noun("day", "days") } else { "{@keep}" }
+    if @restarted_by.is_empty() { return "{length} after {@after}" }
+    "{length} after {@after}, restarted by {@restarted_by.join(" or ")}"
+  }
+}
+
 // Returns when the limit expires, or none if it never does. The holds in `paused_by` stop its
 // clock.
 //

@@ -1,6 +1,7 @@
 // A policy, and the checks that it has to pass before it can be used.
 part plans, aging
 
+import ./copies { copy_problems }
 import ./fields { Field, Stage }
 import ./problems { InvalidPolicy, PolicyProblem }
 
@@ -12,7 +13,10 @@ pub type Policy {
 
 // `events` and `holds` declare every name of an event and every kind of hold that a field or a
 // record may mention. Without them, a misspelling would leave a clock unstarted or a field
-// unprotected, and nobody would know. The failure lists all the problems that were found.
+// unprotected, and nobody would know.
+//
+// A policy is also refused if a derived field could keep detail longer than its source. The failure
+// lists all the problems that were found.
 pub fn Policy.new(events: [Text], holds: [Text], fields: [Field]) -> Policy fails InvalidPolicy {
   var problems = List<PolicyProblem>(), by_name = Map<Text, Field>()
   for field in fields {
@@ -23,17 +27,17 @@ pub fn Policy.new(events: [Text], holds: [Text], fields: [Field]) -> Policy fail
   }
 
   for kind in holds {
-    is_used = fields.any(field => field.held_by.has(kind) or field.paused_by.has(kind))
-    if not is_used { problems.push(:unused_hold(kind)) }
+    if not fields.any(field => field.heeds(kind)) { problems.push(:unused_hold(kind)) }
   }
 
+  problems.append(copy_problems(by_name))
   if not problems.is_empty() { fail InvalidPolicy { problems } }
   Policy { events, holds, fields: by_name }
 }
 
 fn undeclared_names(field: Field, events: [Text], holds: [Text]) -> List<PolicyProblem> {
   var problems = List<PolicyProblem>()
-  for limit in field.stages.flat_map(stage => stage.limits) {
+  for limit in field.limits_on(0) {
     for event in [limit.after] + limit.restarted_by {
       if not events.has(event) { problems.push_unique(:undeclared_event(field.name, event)) }
     }

@@ -1,4 +1,6 @@
 // Why a policy or a record is refused.
+import ./fields { Source }
+import ./limits { Limit }
 
 pub data InvalidPolicy { problems: List<PolicyProblem> }
 
@@ -11,6 +13,10 @@ pub type PolicyProblem =
   | undeclared_hold(field: Text, kind: Text)
   | unused_hold(kind: Text)
   | cut_short(field: Text, stage: Text, later_stage: Text)
+  | unknown_source(field: Text, source: Source)
+  | outlives_source(field: Text, stage: Text, source: Source, limit: Limit)
+  | held_without_source(field: Text, source: Text, kind: Text)
+  | paused_without_source(field: Text, source: Text, kind: Text)
 
 InvalidPolicy is Shown {
   fn text(self) -> Text { @problems.map(problem => "{problem}").join("; ") }
@@ -27,6 +33,13 @@ PolicyProblem is Shown {
       :undeclared_hold(field, kind) => "{field} names the undeclared hold {kind}"
       :unused_hold(kind) => "no field names the hold {kind}, so it would protect nothing"
       :cut_short(field, stage, later_stage) => "{field} ({stage}) can't last as long as it says, since the later stage {later_stage} ends sooner"
+      :unknown_source(field, source) => "{field} reveals {source}, which isn't in the policy"
+      :outlives_source(field, stage, source, limit) =>
+        "{field} ({stage}) can outlive {source}, which ends {limit}"
+      :held_without_source(field, source, kind) =>
+        "the hold {kind} keeps {field}, but not its source {source}"
+      :paused_without_source(field, source, kind) =>
+        "the hold {kind} pauses {field}, but not its source {source}"
     }
   }
 }
