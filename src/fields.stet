@@ -44,13 +44,7 @@ internal data Review { stage: Size, next: Moment? }
 // one.
 internal fn Field.review(self, current: Size, history: History, now: Moment) -> Review {
   require current <= @stages.size
-  claim current <= result.stage <= @stages.size
-  claim if @is_held(history, now) {
-    result.stage == current
-  } else {
-    every stage in current..@stages.size { (stage < result.stage) == @is_past(stage, history, now) }
-  }
-
+  claim result.stage == @stage_due(current, history, now)
   claim if result.next is some(next) { now < next and @is_due(result.stage, history, next) }
   claim every later: Moment {
     if now <= later and @is_due(result.stage, history, later) { is_reached(result.next, later) }
@@ -115,4 +109,28 @@ internal spec fn Field.is_past(self, stage: Size, history: History, at: Moment) 
 
 internal spec fn Field.is_due(self, stage: Size, history: History, at: Moment) -> Bool {
   @is_past(stage, history, at) and not @is_held(history, at)
+}
+
+// The stage that a field should be in at a given time, if it was in `current`.
+internal spec fn Field.stage_due(self, current: Size, history: History, at: Moment) -> Size {
+  decreases @stages.size - current
+  claim current <= result <= max(current, @stages.size)
+  claim if @is_held(history, at) {
+    result == current
+  } else {
+    every stage in current..@stages.size { (stage < result) == @is_past(stage, history, at) }
+  }
+
+  if @is_due(current, history, at) { @stage_due(current + 1, history, at) } else { current }
+}
+
+// The position of a stage, where none stands for removal and comes last.
+internal spec fn Field.position(self, name: Text?) -> Size {
+  @stages.find_where(stage => name == stage.name) else @stages.size
+}
+
+internal spec fn Field.has_distinct_stages(self) -> Bool {
+  every i in 0..@stages.size {
+    every j in i + 1..@stages.size { @stages[i].name != @stages[j].name }
+  }
 }

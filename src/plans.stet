@@ -3,6 +3,7 @@ part of policy
 
 import ./fields { earlier }
 import ./history { History }
+import ./holds { is_reached }
 import ./problems { InvalidRecord, RecordProblem }
 import ./records { Record }
 
@@ -18,8 +19,36 @@ pub data Plan { reductions: List<Reduction>, next: Moment? }
 // Returns what's due at `now`, in the order of the records and their fields.
 pub fn Policy.plan<Value: Owned>(self, records: [Record<Value>], now: Moment) -> Plan
     fails InvalidRecord {
+  claim fails == any record in records { not @fits(record) }
+  claim if succeeds {
+    every each in result.reductions {
+      any record in records { @is_called_for(each, record, record.history(), now) }
+    }
+  }
+
+  claim if succeeds {
+    every record in records {
+      every _, field in @fields { result.attends_to(field, record, record.history(), now) }
+    }
+  }
+
+  claim if succeeds and result.next is some(next) {
+    now < next and any record in records {
+      any _, field in @fields { is_due_again(field, record, record.history(), now, next) }
+    }
+  }
+
   var all = Plan { reductions: [], next: none }
-  for record in records {
+  for index, record in records {
+    invariant every i in 0..index { @fits(records[i]) }
+    invariant every each in all.reductions {
+      any i in 0..index { @is_called_for(each, records[i], records[i].history(), now) }
+    }
+
+    invariant every i in 0..index {
+      every _, field in @fields { all.attends_to(field, records[i], records[i].history(), now) }
+    }
+
     plan = @plan_record(record, now)
     all.next = earlier(all.next, plan.next)
     all.reductions.append(plan.reductions)
@@ -31,11 +60,36 @@ pub fn Policy.plan<Value: Owned>(self, records: [Record<Value>], now: Moment) ->
 // Like `plan`, for one record. Use it to carry on past a record that's refused.
 pub fn Policy.plan_record<Value: Owned>(self, record: Record<Value>, now: Moment) -> Plan
     fails InvalidRecord {
+  spec past = record.history()
+
+  claim fails == not @fits(record)
+  claim if succeeds {
+    every each in result.reductions { @is_called_for(each, record, past, now) }
+  }
+
+  claim if succeeds {
+    every _, field in @fields { result.attends_to(field, record, past, now) }
+  }
+
+  claim if succeeds and result.next is some(next) {
+    now < next and any _, field in @fields { is_due_again(field, record, past, now, next) }
+  }
+
   if history_problem(self, record) is some(problem) { refuse(record.id, problem) }
 
-  history = History(record.events, record.holds)
+  history = record.history()
   var plan = Plan { reductions: [], next: none }
   for name, kept in record.fields {
+    invariant every done, each in record.fields { _rest.has(done) or @has_stage(done, each.stage) }
+    invariant every each in plan.reductions { @is_called_for(each, record, history, now) }
+    invariant every done, field in @fields {
+      _rest.has(done) or plan.attends_to(field, record, history, now)
+    }
+
+    invariant if plan.next is some(next) {
+      now < next and any _, field in @fields { is_due_again(field, record, history, now, next) }
+    }
+
     field = @fields.get(name) else refuse(record.id, :unknown_field(name))
     current = field.find_stage(kept.stage) else refuse(record.id, :unknown_stage(name, kept.stage))
     review = field.review(current, history, now)
@@ -57,6 +111,8 @@ fn reduction(record: Str, field: Field, from: Size, to: Size) -> Reduction {
 }
 
 fn history_problem<Value: Owned>(policy: Policy, record: Record<Value>) -> RecordProblem? {
+  claim (result is none) == policy.fits_history(record)
+
   for event in record.events {
     if not policy.events.has(event.name) { return :unknown_event(event.name) }
   }
@@ -71,4 +127,68 @@ fn history_problem<Value: Owned>(policy: Policy, record: Record<Value>) -> Recor
 
 fn refuse(record: Str, take problem: RecordProblem) -> never {
   fail InvalidRecord { record, problem }
+}
+
+// The claims are written in these terms.
+
+// Whether the policy knows every name in a record, and its holds make sense.
+internal spec fn Policy.fits<Value: Owned>(self, record: Record<Value>) -> Bool {
+  @fits_history(record) and every name, kept in record.fields { @has_stage(name, kept.stage) }
+}
+
+spec fn Policy.fits_history<Value: Owned>(self, record: Record<Value>) -> Bool {
+  (every event in record.events { @events.has(event.name) }) and every hold in record.holds {
+    @holds.has(hold.kind) and hold.from <= (hold.until else hold.from)
+  }
+}
+
+spec fn Policy.has_stage(self, name: Text, stage: Text) -> Bool {
+  @fields.get(name) is some(field) and field.position(stage) < field.stages.size
+}
+
+// Whether a reduction takes a field from its present stage to the later one that's due.
+internal spec fn Policy.is_called_for<Value: Owned>(
+  self,
+  reduction: Reduction,
+  record: Record<Value>,
+  history: History,
+  now: Moment,
+) -> Bool {
+  field = @fields.get(reduction.field) else return false
+  (from, to) = (field.position(reduction.from), field.position(reduction.to))
+  reduction.record == record.id
+    and from == record.stage_of(field)
+    and from < to
+    and to == field.stage_due(from, history, now)
+    and (reduction.to is none) == (to == field.stages.size)
+    and (reduction.to is none
+      or reduction.via == field.stages[from + 1..to].map(stage => stage.name))
+}
+
+// Whether a plan has any reduction that a field is due, and looks again in time for the one after.
+internal spec fn Plan.attends_to<Value: Owned>(
+  self,
+  field: Field,
+  record: Record<Value>,
+  history: History,
+  now: Moment,
+) -> Bool {
+  (not field.is_due(record.stage_of(field), history, now)
+      or any each in @reductions { each.record == record.id and each.field == field.name })
+    and every later: Moment {
+      if now <= later and is_due_again(field, record, history, now, later) {
+        is_reached(@next, later)
+      }
+    }
+}
+
+// Whether a field that's brought up to date at `now` is due another reduction at `later`.
+internal spec fn is_due_again<Value: Owned>(
+  field: Field,
+  record: Record<Value>,
+  history: History,
+  now: Moment,
+  later: Moment,
+) -> Bool {
+  field.is_due(field.stage_due(record.stage_of(field), history, now), history, later)
 }

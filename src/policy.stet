@@ -10,6 +10,7 @@ pub type Policy {
   pub readonly holds: List<Text>,
   pub readonly fields: Map<Text, Field>,
 }
+  claim every name, field in @fields { field.name == name and field.has_distinct_stages() }
 
 // `events` and `holds` declare every name of an event and every kind of hold that a field or a
 // record may mention. Without them, a misspelling would leave a clock unstarted or a field
@@ -20,6 +21,10 @@ pub type Policy {
 pub fn Policy.new(events: [Text], holds: [Text], fields: [Field]) -> Policy fails InvalidPolicy {
   var problems = List<PolicyProblem>(), by_name = Map<Text, Field>()
   for field in fields {
+    invariant if problems.is_empty() {
+      every name, each in by_name { each.name == name and each.has_distinct_stages() }
+    }
+
     if by_name.has(field.name) { problems.push(:repeated_field(field.name)) }
     by_name[field.name] = field
     problems.append(undeclared_names(field, events, holds))
@@ -51,6 +56,8 @@ fn undeclared_names(field: Field, events: [Text], holds: [Text]) -> List<PolicyP
 }
 
 fn stage_problems(field: Field) -> List<PolicyProblem> {
+  claim if result.is_empty() { field.has_distinct_stages() }
+
   if field.stages.is_empty() { return [:no_stages(field.name)] }
 
   var problems = List<PolicyProblem>()

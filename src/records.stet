@@ -1,4 +1,6 @@
-import ./history { Event }
+// A record, as its owner stores it between runs.
+import ./fields { Field }
+import ./history { Event, History }
 import ./holds { Hold }
 
 // A field's value, and the name of the stage that it's been reduced to.
@@ -11,4 +13,11 @@ pub data Record<Value: Owned> {
   fields: Map<Text, Kept<Value>>,
   events: List<Event> = [],
   holds: List<Hold> = [],
+}
+
+internal fn Record.history(self) -> History { History(@events, @holds) }
+
+// The position of a field's stage in this record, or the number of its stages if it's absent.
+internal spec fn Record.stage_of(self, field: Field) -> Size {
+  if @fields.get(field.name) is some(kept) { field.position(kept.stage) } else { field.stages.size }
 }
