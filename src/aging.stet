@@ -15,11 +15,41 @@ pub fn Policy.age<Value: Owned + Copy, E>(
   now: Moment,
   coarsen: fn(Str, Str, Value) -> Value fails E,
 ) -> Plan fails InvalidRecord | E {
+  spec before = old record
+  spec history = before.history()
+
+  claim if fails { identical(record, before) }
+  claim identical(record, Record { ..before, fields: record.fields })
+  claim if succeeds {
+    @fits(record) and identical(result, @plan_record(before, now))
+  }
+
+  claim if succeeds {
+    every _, field in @fields {
+      record.stage_of(field) == field.stage_due(before.stage_of(field), history, now)
+    }
+  }
+
+  claim every name, field in @fields {
+    field.is_due(before.stage_of(field), history, now)
+      or identical(record.fields.get(name), before.fields.get(name))
+  }
+
   plan = @plan_record(record, now)
   if plan.reductions.is_empty() { return plan }
 
   var fields = record.fields
-  for reduction in plan.reductions {
+  for index, reduction in plan.reductions {
+    invariant every name: Text {
+      if any i in 0..index { plan.reductions[i].field == name } {
+        any i in 0..index {
+          plan.reductions[i].field == name and fields.get(name)?.stage == plan.reductions[i].to
+        }
+      } else {
+        identical(fields.get(name), record.fields.get(name))
+      }
+    }
+
     if reduction.to is some(to) {
       var value = fields[reduction.field].value
       for stage in reduction.via + [to] { value = coarsen(reduction.field, stage, value) }

@@ -15,7 +15,11 @@ pub data Record<Value: Owned> {
   holds: List<Hold> = [],
 }
 
-internal fn Record.history(self) -> History { History(@events, @holds) }
+internal fn Record.history(self) -> History {
+  claim is_permutation(result.events, @events) and is_permutation(result.holds, @holds)
+
+  History(@events, @holds)
+}
 
 // The position of a field's stage in this record, or the number of its stages if it's absent.
 internal spec fn Record.stage_of(self, field: Field) -> Size {

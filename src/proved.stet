@@ -1,0 +1,107 @@
+// The package's promises, as laws about calls of its public functions. This file is only here for
+// its proofs, and the package's users can't import it.
+//
+// A stage is given by its position, so a higher one has less detail, and the highest is removal.
+import ./fields { Field }
+import ./policy { Plan, Policy }
+import ./records { Record }
+
+pub data Blank {}
+
+// It can fail, so that the proofs cover that too.
+fn coarsen(_field: Str, stage: Str, value: Text) -> Text {
+  if value.is_empty() { fail Blank {} }
+  "{value} {stage}"
+}
+
+// A field never regains detail, whatever the time and the record's history.
+pub fn never_regains_detail(policy: Policy, edit record: Record<Text>, now: Moment) {
+  claim every _, field in policy.fields { record.stage_of(field) >= (old record).stage_of(field) }
+  claim every name, _ in record.fields { (old record).fields.has(name) }
+
+  _ = policy.age(edit record, now, coarsen)
+}
+
+// A held field is never reduced.
+pub fn held_field_is_untouched(policy: Policy, edit record: Record<Text>, now: Moment) {
+  claim every name, field in policy.fields {
+    if is_under_hold(field, old record, now) {
+      record.fields.get(name) == (old record).fields.get(name)
+    }
+  }
+
+  _ = policy.age(edit record, now, coarsen)
+}
+
+// Nor does a plan ask its caller to reduce one.
+pub fn plan_spares_held_fields(policy: Policy, records: [Record<Text>], now: Moment) -> Plan {
+  claim if succeeds {
+    every reduction in result.reductions {
+      any record in records {
+        record.id == reduction.record
+          and policy.fields.get(reduction.field) is some(field)
+          and not is_under_hold(field, record, now)
+      }
+    }
+  }
+
+  policy.plan(records, now)
+}
+
+// Any earlier runs make no difference to the stage in which a run leaves a field that isn't held.
+pub fn late_run_catches_up(
+  policy: Policy,
+  edit punctual: Record<Text>,
+  edit late: Record<Text>,
+  runs: [Moment],
+  now: Moment,
+) {
+  proved require identical(punctual, late)
+  proved require every run in runs { run <= now }
+  claim if succeeds {
+    every _, field in policy.fields {
+      is_under_hold(field, late, now) or punctual.stage_of(field) == late.stage_of(field)
+    }
+  }
+
+  for run in runs {
+    invariant identical(punctual, Record { ..late, fields: punctual.fields })
+    invariant every _, field in policy.fields {
+      late.stage_of(field) <= punctual.stage_of(field)
+        and (punctual.stage_of(field) == late.stage_of(field)
+          or field.is_past(punctual.stage_of(field) - 1, late.history(), now))
+    }
+
+    _ = policy.age(edit punctual, run, coarsen)
+  }
+
+  _ = policy.age(edit punctual, now, coarsen)
+  _ = policy.age(edit late, now, coarsen)
+}
+
+// Nothing becomes due before the reported next time, and something does then.
+pub fn next_time_is_exact(
+  policy: Policy,
+  edit record: Record<Text>,
+  now: Moment,
+  later: Moment,
+) -> Bool {
+  proved require now <= later
+  claim if succeeds { result }
+
+  next = policy.age(edit record, now, coarsen).next
+  due = policy.plan_record(record, later).reductions
+  if next is some(moment) and moment <= later {
+    moment < later or not due.is_empty()
+  } else {
+    due.is_empty()
+  }
+}
+
+spec fn is_under_hold(field: Field, record: Record<Text>, at: Moment) -> Bool {
+  any hold in record.holds {
+    (field.held_by.has(hold.kind) or field.paused_by.has(hold.kind))
+      and hold.from <= at
+      and if hold.until is some(until) { at < until } else { true }
+  }
+}
