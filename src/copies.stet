@@ -3,18 +3,41 @@
 // It compares each copy with its direct sources only. That covers a copy of a copy too, since each
 // link of the chain ends no later than the one before it.
 import ./fields { Field, Source }
+import ./history { History }
+import ./limits { Limit, stricter_expires_first }
 import ./problems { PolicyProblem }
 
 internal fn copy_problems(fields: Map<Text, Field>) -> List<PolicyProblem> {
+  claim if result.is_empty() {
+    every _, derived in fields { follows_its_sources(fields, derived) }
+  }
+
   var problems = List<PolicyProblem>()
   for _, derived in fields {
-    for index, stage in derived.stages {
-      for source in stage.reveals {
-        for problem in source_problems(fields, derived, index, source) {
-          problems.push_unique(problem)
-        }
+    invariant if problems.is_empty() {
+      every name, field in fields { _rest.has(name) or follows_its_sources(fields, field) }
+    }
+
+    for problem in field_problems(fields, derived) { problems.push_unique(problem) }
+  }
+
+  problems
+}
+
+fn field_problems(fields: Map<Text, Field>, derived: Field) -> List<PolicyProblem> {
+  claim if result.is_empty() { follows_its_sources(fields, derived) }
+
+  var problems = List<PolicyProblem>()
+  for index, stage in derived.stages {
+    invariant if problems.is_empty() {
+      every i in 0..index {
+        every source in derived.stages[i].reveals { follows(fields, derived, i, source) }
       }
     }
+
+    problems.append(
+      stage.reveals.flat_map(source => source_problems(fields, derived, index, source))
+    )
   }
 
   problems
@@ -28,6 +51,7 @@ fn source_problems(
   source: Source,
 ) -> List<PolicyProblem> {
   require stage < derived.stages.size
+  claim if result.is_empty() { follows(fields, derived, stage, source) }
 
   origin = fields.get(source.field) else return [:unknown_source(derived.name, source)]
   origin_stage = origin.find_stage(source.stage) else return [:unknown_source(derived.name, source)]
@@ -38,16 +62,33 @@ fn source_problems(
 
   var problems = hold_problems(derived, origin)
   own_limits = derived.limits_on(stage)
-  for limit in limits {
+  for index, limit in limits {
+    invariant if problems.is_empty() {
+      hold_problems(derived, origin).is_empty()
+        and every i in 0..index { is_matched(limits[i], derived, stage) }
+    }
+
     if not own_limits.any(own => own.is_as_strict_as(limit)) {
       problems.push(:outlives_source(derived.name, derived.stages[stage].name, source, limit))
     }
+  }
+
+  prove if problems.is_empty() { follows(fields, derived, stage, source) } by {
+    prove every i in origin_stage..origin.stages.size {
+      every limit in origin.stages[i].limits { is_matched(limit, derived, stage) }
+    }
+
+    copy_is_past_first(derived, stage, origin, origin_stage)
   }
 
   problems
 }
 
 fn hold_problems(derived: Field, origin: Field) -> List<PolicyProblem> {
+  claim result.is_empty()
+    == (derived.held_by.all(kind => origin.heeds(kind))
+      and derived.paused_by.all(kind => origin.paused_by.has(kind)))
+
   var problems = List<PolicyProblem>()
   for kind in derived.held_by {
     if not origin.heeds(kind) {
@@ -62,4 +103,61 @@ fn hold_problems(derived: Field, origin: Field) -> List<PolicyProblem> {
   }
 
   problems
+}
+
+// The claims are written in these terms.
+
+internal spec fn follows_its_sources(fields: Map<Text, Field>, derived: Field) -> Bool {
+  every index, stage in derived.stages {
+    every source in stage.reveals { follows(fields, derived, index, source) }
+  }
+}
+
+// Whether `derived` is due to leave a stage whenever its source is, in every possible history.
+internal spec fn follows(
+  fields: Map<Text, Field>,
+  derived: Field,
+  stage: Size,
+  source: Source,
+) -> Bool {
+  origin = fields.get(source.field) else return false
+  origin_stage = origin.position(source.stage)
+  origin_stage < origin.stages.size and every history: History {
+    every at: Moment {
+      if origin.is_due(origin_stage, history, at) { derived.is_due(stage, history, at) }
+    }
+  }
+}
+
+spec fn is_matched(limit: Limit, derived: Field, stage: Size) -> Bool {
+  any i in stage..derived.stages.size {
+    any own in derived.stages[i].limits { own.is_as_strict_as(limit) }
+  }
+}
+
+proof fn copy_is_past_first(derived: Field, stage: Size, origin: Field, origin_stage: Size) {
+  require every kind in derived.paused_by { origin.paused_by.has(kind) }
+  require every i in origin_stage..origin.stages.size {
+    every limit in origin.stages[i].limits { is_matched(limit, derived, stage) }
+  }
+
+  claim every history: History {
+    every at: Moment {
+      if origin.is_past(origin_stage, history, at) { derived.is_past(stage, history, at) }
+    }
+  } by {
+    prove every i in origin_stage..origin.stages.size {
+      every limit in origin.stages[i].limits {
+        if limit.has_expired(history, origin.paused_by, at) { derived.is_past(stage, history, at) }
+      }
+    } by {
+      prove every j in stage..derived.stages.size {
+        every own in derived.stages[j].limits {
+          if own.is_as_strict_as(limit) { derived.is_past(stage, history, at) }
+        }
+      } by {
+        stricter_expires_first(own, derived.paused_by, limit, origin.paused_by, history, at)
+      }
+    }
+  }
 }

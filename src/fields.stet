@@ -25,6 +25,8 @@ Source is Shown {
 pub data Field { name: Text, stages: List<Stage>, held_by: List<Text>, paused_by: List<Text> = [] }
 
 internal fn Field.find_stage(self, name: Str) -> Size? {
+  claim if result is some(stage) { stage < @stages.size }
+
   @stages.find_where(stage => stage.name == name)
 }
 
@@ -33,6 +35,13 @@ internal fn Field.heeds(self, kind: Text) -> Bool { @held_by.has(kind) or @pause
 // Returns all the limits that can end a stage.
 internal fn Field.limits_on(self, stage: Size) -> List<Limit> {
   require stage <= @stages.size
+  claim every limit in result {
+    any i in stage..@stages.size { @stages[i].limits.has(limit) }
+  }
+
+  claim every i in stage..@stages.size {
+    every limit in @stages[i].limits { result.has(limit) }
+  }
 
   @stages[stage..].flat_map(each => each.limits)
 }

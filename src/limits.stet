@@ -98,3 +98,26 @@ proof fn none_is_quicker(limit: Limit, history: History, paused_by: [Text], zero
     no_less_free_time(history.holds, paused_by, from, paused_by, zero, to)
   }
 }
+
+// A limit that's as strict as another, and is paused by no more holds, never expires later.
+internal proof fn stricter_expires_first(
+  strict: Limit,
+  fewer_kinds: [Text],
+  lax: Limit,
+  kinds: [Text],
+  history: History,
+  at: Moment,
+) {
+  require strict.is_as_strict_as(lax), every kind in fewer_kinds { kinds.has(kind) }
+  claim if lax.has_expired(history, kinds, at) { strict.has_expired(history, fewer_kinds, at) }
+
+  prove every from: Moment {
+    every to: Moment {
+      if lax.is_used_up(history, kinds, from, to) {
+        strict.is_used_up(history, fewer_kinds, from, if strict.keep == 0s { from } else { to })
+      }
+    }
+  } by {
+    no_less_free_time(history.holds, kinds, from, fewer_kinds, from, to)
+  }
+}

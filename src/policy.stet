@@ -1,7 +1,7 @@
 // A policy, and the checks that it has to pass before it can be used.
 part plans, aging
 
-import ./copies { copy_problems }
+import ./copies { copy_problems, follows_its_sources }
 import ./fields { Field, Stage }
 import ./problems { InvalidPolicy, PolicyProblem }
 
@@ -11,6 +11,7 @@ pub type Policy {
   pub readonly fields: Map<Text, Field>,
 }
   claim every name, field in @fields { field.name == name and field.has_distinct_stages() }
+  claim every _, field in @fields { follows_its_sources(@fields, field) }
 
 // `events` and `holds` declare every name of an event and every kind of hold that a field or a
 // record may mention. Without them, a misspelling would leave a clock unstarted or a field
@@ -19,8 +20,16 @@ pub type Policy {
 // A policy is also refused if a derived field could keep detail longer than its source. The failure
 // lists all the problems that were found.
 pub fn Policy.new(events: [Text], holds: [Text], fields: [Field]) -> Policy fails InvalidPolicy {
+  claim if succeeds {
+    every field in fields { result.fields.get(field.name) == field }
+  }
+
   var problems = List<PolicyProblem>(), by_name = Map<Text, Field>()
-  for field in fields {
+  for index, field in fields {
+    invariant if problems.is_empty() {
+      every i in 0..index { by_name.get(fields[i].name) == fields[i] }
+    }
+
     invariant if problems.is_empty() {
       every name, each in by_name { each.name == name and each.has_distinct_stages() }
     }

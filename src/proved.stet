@@ -2,7 +2,7 @@
 // its proofs, and the package's users can't import it.
 //
 // A stage is given by its position, so a higher one has less detail, and the highest is removal.
-import ./fields { Field }
+import ./fields { Field, Source }
 import ./policy { Plan, Policy }
 import ./records { Record }
 
@@ -96,6 +96,26 @@ pub fn next_time_is_exact(
   } else {
     due.is_empty()
   }
+}
+
+// A run that takes detail from a field also takes it from every field that reveals that detail.
+pub fn no_copy_outlives_its_source(policy: Policy, edit record: Record<Text>, now: Moment) {
+  claim every _, derived in policy.fields {
+    every index, stage in derived.stages {
+      every source in stage.reveals {
+        if has_detail(policy, old record, source) and not has_detail(policy, record, source) {
+          record.stage_of(derived) > index
+        }
+      }
+    }
+  }
+
+  _ = policy.age(edit record, now, coarsen)
+}
+
+spec fn has_detail(policy: Policy, record: Record<Text>, source: Source) -> Bool {
+  policy.fields.get(source.field) is some(field)
+    and record.stage_of(field) <= field.position(source.stage)
 }
 
 spec fn is_under_hold(field: Field, record: Record<Text>, at: Moment) -> Bool {
