@@ -25,10 +25,9 @@ internal fn Limit.expiry(self, history: History, paused_by: [Text]) -> Moment? {
   }
 
   start = try history.events.first_where(event => event.name == @after)
-  var zero = start.at, end = after_free_time(history.holds, paused_by, zero, @keep)
+  var zero = start.at
   for index, event in history.events {
     invariant start.at <= zero
-    invariant end == after_free_time(history.holds, paused_by, zero, @keep)
     invariant every i in 0..index {
       if @restarted_by.has(history.events[i].name) { history.events[i].at <= zero }
     }
@@ -39,14 +38,20 @@ internal fn Limit.expiry(self, history: History, paused_by: [Text]) -> Moment? {
       }
     }
 
-    if end is some(moment) and moment <= event.at { break }
-    if event.at > zero and @restarted_by.has(event.name) {
-      proof none_is_quicker(self, history, paused_by, zero)
-      zero = event.at
-      end = after_free_time(history.holds, paused_by, zero, @keep)
+    if event.at <= zero or not @restarted_by.has(event.name) { continue }
+
+    // Holds only make a limit last longer, so a quick restart needn't look through them.
+    if event.at - zero >= @keep
+        and after_free_time(history.holds, paused_by, zero, @keep) is some(end)
+        and end <= event.at {
+      break
     }
+
+    proof none_is_quicker(self, history, paused_by, zero)
+    zero = event.at
   }
 
+  end = after_free_time(history.holds, paused_by, zero, @keep)
   proof none_is_quicker(self, history, paused_by, zero)
   prove if end is some(moment) { @is_used_up(history, paused_by, zero, moment) }
   end

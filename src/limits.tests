@@ -44,3 +44,9 @@ test "one event can both start and restart a clock" {
   history = History([event("login", 0), event("login", 1), event("login", 9)], [])
   expect limit.expiry(history, []) == day(3)
 }
+
+test "a long history is handled quickly" {
+  complaints = List.filled_by(100_000, number => event("complaint", number))
+  disputes = List.filled_by(10_000, number => hold("dispute", number * 10, number * 10 + 1))
+  expect expiry([event("delivered", 0)] + complaints, disputes) == day(99_999 + 30)
+}
