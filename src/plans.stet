@@ -67,6 +67,7 @@ pub fn Policy.plan_record<Value: Owned>(self, record: Record<Value>, now: Moment
     every each in result.reductions { @is_called_for(each, record, past, now) }
   }
 
+  claim if succeeds { result.has_no_repeats() }
   claim if succeeds {
     every _, field in @fields { result.attends_to(field, record, past, now) }
   }
@@ -82,6 +83,7 @@ pub fn Policy.plan_record<Value: Owned>(self, record: Record<Value>, now: Moment
   for name, kept in record.fields {
     invariant every done, each in record.fields { _rest.has(done) or @has_stage(done, each.stage) }
     invariant every each in plan.reductions { @is_called_for(each, record, history, now) }
+    invariant plan.has_no_repeats() and every each in plan.reductions { not _rest.has(each.field) }
     invariant every done, field in @fields {
       _rest.has(done) or plan.attends_to(field, record, history, now)
     }
@@ -163,6 +165,13 @@ internal spec fn Policy.is_called_for<Value: Owned>(
     and (reduction.to is none) == (to == field.stages.size)
     and (reduction.to is none
       or reduction.via == field.stages[from + 1..to].map(stage => stage.name))
+}
+
+// A field that was listed twice would be coarsened twice.
+internal spec fn Plan.has_no_repeats(self) -> Bool {
+  every j in 0..@reductions.size {
+    every i in 0..j { @reductions[i].field != @reductions[j].field }
+  }
 }
 
 // Whether a plan has any reduction that a field is due, and looks again in time for the one after.
