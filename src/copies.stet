@@ -29,12 +29,6 @@ fn field_problems(fields: Map<Text, Field>, derived: Field) -> List<PolicyProble
 
   var problems = List<PolicyProblem>()
   for index, stage in derived.stages {
-    invariant if problems.is_empty() {
-      every i in 0..index {
-        every source in derived.stages[i].reveals { follows(fields, derived, i, source) }
-      }
-    }
-
     problems.append(
       stage.reveals.flat_map(source => source_problems(fields, derived, index, source))
     )
@@ -74,10 +68,6 @@ fn source_problems(
   }
 
   prove if problems.is_empty() { follows(fields, derived, stage, source) } by {
-    prove every i in origin_stage..origin.stages.size {
-      every limit in origin.stages[i].limits { is_matched(limit, derived, stage) }
-    }
-
     copy_is_past_first(derived, stage, origin, origin_stage)
   }
 

@@ -85,13 +85,7 @@ fn Stage.expiry(self, history: History, paused_by: [Text]) -> Moment? {
   }
 
   var end: Moment? = none
-  for index, limit in @limits {
-    invariant every at: Moment {
-      is_reached(end, at) == any i in 0..index { @limits[i].has_expired(history, paused_by, at) }
-    }
-
-    end = earlier(end, limit.expiry(history, paused_by))
-  }
+  for limit in @limits { end = earlier(end, limit.expiry(history, paused_by)) }
 
   end
 }

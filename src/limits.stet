@@ -26,12 +26,7 @@ internal fn Limit.expiry(self, history: History, paused_by: [Text]) -> Moment? {
 
   start = try history.events.first_where(event => event.name == @after)
   var zero = start.at
-  for index, event in history.events {
-    invariant start.at <= zero
-    invariant every i in 0..index {
-      if @restarted_by.has(history.events[i].name) { history.events[i].at <= zero }
-    }
-
+  for event in history.events {
     invariant every from: Moment {
       every to: Moment {
         if @is_used_up(history, paused_by, from, to) { zero <= from }
