@@ -3,7 +3,8 @@
 //
 // A stage is given by its position, so a higher one has less detail, and the highest is removal.
 import ./fields { Field, Source }
-import ./policy { Plan, Policy }
+import ./holds { is_reached }
+import ./policy { Plan, Policy, is_due_again }
 import ./records { Record }
 
 pub data Blank {}
@@ -90,6 +91,24 @@ pub fn next_time_is_exact(
   claim if succeeds { result }
 
   next = policy.age(edit record, now, coarsen).next
+
+  // The fields are now in the stages for which `next` was worked out.
+  prove identical(record.history(), (old record).history())
+  prove every _, field in policy.fields {
+    field.is_due(record.stage_of(field), record.history(), later)
+      == is_due_again(field, old record, (old record).history(), now, later)
+  }
+
+  prove every _, field in policy.fields {
+    if field.is_due(record.stage_of(field), record.history(), later) { is_reached(next, later) }
+  }
+
+  prove if next == later {
+    any _, field in policy.fields {
+      field.is_due(record.stage_of(field), record.history(), later)
+    }
+  }
+
   due = policy.plan_record(record, later).reductions
   if next is some(moment) and moment <= later {
     moment < later or not due.is_empty()
