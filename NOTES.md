@@ -19,3 +19,23 @@
    every field that isn't held at that moment.
 5. Nothing becomes due before the reported next time.
 6. Under a policy that was accepted, a copy never keeps detail longer than its source.
+
+## Other rules that a user would notice
+- A limit expires at exactly its deadline. A restart at that same moment is too late.
+- A hold covers the moment that it begins, and not the moment of its release. So one that begins at
+  a deadline protects the field, though it no longer pauses that limit.
+- A limit that runs out under `held_by` stays expired. A restart later in the hold doesn't save it.
+- A limit expires only once for a record. A new value that's put in an expired field is reduced at
+  the next run, so a value that needs a fresh clock belongs in a new record.
+- A restart does nothing to a clock that hasn't started. A clock that never starts never expires.
+- Events and holds that are dated in the future count toward the next time, but not toward what's due.
+- A field that's ahead of its schedule stays where it is. Reducing a source by hand doesn't reduce
+  its copies, so record an event that both have a limit on.
+- A kind of hold that's in both of a field's lists pauses its clocks.
+- A deadline beyond the last Moment never comes.
+- `plan` doesn't check that records' ids differ. It only copies them into reductions and failures.
+- A policy is also refused for a repeated field or stage, a field with no stages, a negative limit,
+  an undeclared event or hold, a declared hold that no field names, or a limit that a later stage's
+  always comes before.
+- The check on copies assumes that events can come in any order, and matches limits one to one. So it
+  may refuse a copy that's safe in practice. Giving the copy its source's limits too mends that.
