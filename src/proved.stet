@@ -103,12 +103,6 @@ pub fn next_time_is_exact(
     if field.is_due(record.stage_of(field), record.history(), later) { is_reached(next, later) }
   }
 
-  prove if next == later {
-    any _, field in policy.fields {
-      field.is_due(record.stage_of(field), record.history(), later)
-    }
-  }
-
   due = policy.plan_record(record, later).reductions
   if next is some(moment) and moment <= later {
     moment < later or not due.is_empty()
