@@ -1,6 +1,9 @@
 // The package's promises, as laws about calls of its public functions. This file is only here for
 // its proofs, and the package's users can't import it.
 //
+// Don't name it proved.stet. With such a file in the project, `stet prove` no longer tries the
+// generic functions when it proves ageout.stet, and reports their loops there as not proved.
+//
 // A stage is given by its position, so a higher one has less detail, and the highest is removal.
 import ./fields { Field, Source }
 import ./holds { is_reached }
