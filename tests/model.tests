@@ -1,5 +1,7 @@
 // Compares the package with a model that lives through each day in turn, and never sees ahead.
-import ageout { Event, Field, Hold, Kept, Limit, Policy, Record, Source, Stage, days }
+import ageout {
+  Event, Field, Hold, Kept, Limit, Plan, Policy, Record, Reduction, Source, Stage, days,
+}
 import random
 
 const event_names: List<Text> = ["a", "b", "c"]
@@ -39,14 +41,21 @@ fn expired_by_day(limit: Limit, field: Field, record: Record<Text>) -> List<Bool
   answers
 }
 
+// How many of its stages the field had left behind before any run. A stage is named by its
+// position.
+fn first_stage(field: Field, record: Record<Text>) -> Int {
+  kept = record.fields.get(field.name) else return field.stages.size
+  kept.stage.to_int() else panic("not a position")
+}
+
 // Says for each day how many of its stages the field has left behind.
 fn stage_by_day(field: Field, record: Record<Text>) -> List<Int> {
-  var stages = List.filled(last_day + 1, 0)
+  var stages = List.filled(last_day + 1, first_stage(field, record))
   for index, stage in field.stages {
     for limit in stage.limits {
       for today, is_expired in expired_by_day(limit, field, record) {
         if not is_expired or is_held(field, record, today) { continue }
-        for later in today..=last_day { stages[later] = index + 1 }
+        for later in today..=last_day { stages[later] = max(stages[later], index + 1) }
       }
     }
   }
@@ -54,15 +63,55 @@ fn stage_by_day(field: Field, record: Record<Text>) -> List<Int> {
   stages
 }
 
-// A value records every stage that it's been through.
-fn coarsen(_field: Str, stage: Str, value: Text) -> Text { "{value} {stage}" }
+// The stage in which a field is left by a first run, which can do nothing while it's held.
+fn stage_after_late_run(field: Field, record: Record<Text>, today: Int) -> Int {
+  if is_held(field, record, today) { return first_stage(field, record) }
+  stage_by_day(field, record)[today]
+}
 
-fn kept_at(field: Field, stage: Int) -> Kept<Text>? {
+// A value records the arguments of every call that it's been through.
+fn coarsen(field: Str, stage: Str, value: Text) -> Text { "{value} {field}:{stage}" }
+
+fn kept_at(field: Field, record: Record<Text>, stage: Int) -> Kept<Text>? {
   if stage == field.stages.size { return none }
-  Kept {
-    stage: field.stages[stage].name,
-    value: field.stages[..stage + 1].map(each => each.name).join(" "),
+
+  var value = record.fields[field.name].value
+  for passed in first_stage(field, record) + 1..=stage { value.add(" {field.name}:{passed}") }
+
+  Kept { stage: "{stage}", value }
+}
+
+fn expected_reduction(field: Field, record: Record<Text>, today: Int) -> Reduction? {
+  (from, to) = (first_stage(field, record), stage_after_late_run(field, record, today))
+  if from == to { return none }
+
+  var reduction = Reduction { record: record.id, field: field.name, from: "{from}", to: none }
+  if to < field.stages.size {
+    reduction.to = "{to}"
+    for passed in from + 1..to { reduction.via.push("{passed}") }
   }
+
+  reduction
+}
+
+// What a first run over these records should report.
+fn expected_plan(policy: Policy, records: [Record<Text>], today: Int) -> Plan {
+  var reductions = List<Reduction>(), changes = List<Moment>()
+  for record in records {
+    for name, _ in record.fields {
+      field = policy.fields[name]
+      if expected_reduction(field, record, today) is some(reduction) { reductions.push(reduction) }
+
+      reached = stage_after_late_run(field, record, today)
+      for later, stage in stage_by_day(field, record) {
+        if later > today and stage > reached and not is_held(field, record, later) {
+          changes.push(day(later))
+        }
+      }
+    }
+  }
+
+  Plan { reductions, next: changes.min() }
 }
 
 fn some_of(edit rng: random.Rng, names: [Text]) -> List<Text> {
@@ -80,7 +129,7 @@ fn random_limit(edit rng: random.Rng) -> Limit {
 }
 
 fn random_field(edit rng: random.Rng, name: Str) -> Field {
-  stages = List.filled_by(1 + rng.below(3), index => {
+  stages = List.filled_by(1 + rng.below(4), index => {
     Stage { name: "{index}", limits: List.filled_by(rng.below(3), _ => random_limit(edit rng)) }
   })
 
@@ -106,7 +155,8 @@ fn random_policy(edit rng: random.Rng) -> Policy {
   }
 }
 
-fn random_record(edit rng: random.Rng, policy: Policy) -> Record<Text> {
+// Every field is present, and in its first stage.
+fn fresh_record(edit rng: random.Rng, policy: Policy) -> Record<Text> {
   var record = Record<Text> { id: "r", fields: Map() }
   for name, _ in policy.fields { record.fields[name] = Kept { stage: "0", value: "0" } }
   for _ in 0..rng.below(10) {
@@ -117,6 +167,23 @@ fn random_record(edit rng: random.Rng, policy: Policy) -> Record<Text> {
     from = day(rng.below(busy_days))
     until: Moment? = if rng.below(6) == 0 { none } else { from + days(rng.below(7)) }
     record.holds.push(Hold { kind: any_of(edit rng, hold_kinds), from, until })
+  }
+
+  record
+}
+
+// The fields come in any order, and each may be in any stage or absent. Ids are often repeated.
+fn random_record(edit rng: random.Rng, policy: Policy) -> Record<Text> {
+  var record = fresh_record(edit rng, policy), names = policy.fields.keys()
+  record.id = any_of(edit rng, ["r", "s", "t"])
+  record.fields.clear()
+  rng.shuffle(edit names)
+  for name in names {
+    count = policy.fields[name].stages.size
+    stage = if rng.below(2) == 0 { 0 } else { rng.below(count + 1) }
+    if stage < count {
+      record.fields[name] = Kept { stage: "{stage}", value: "{rng.below(1000)}" }
+    }
   }
 
   record
@@ -142,7 +209,7 @@ test "daily runs that don't know the future agree with the model" (seed: u64) {
     learn(edit record, whole, day(today))
     _ = policy.age(edit record, day(today), coarsen)
     for (field, stages) in expected {
-      expect record.fields.get(field.name) == kept_at(field, stages[today])
+      expect record.fields.get(field.name) == kept_at(field, whole, stages[today])
     }
   }
 }
@@ -150,15 +217,34 @@ test "daily runs that don't know the future agree with the model" (seed: u64) {
 test "one late run agrees with the model, but leaves held fields as they are" (seed: u64) {
   var rng = random.new(seed)
   policy = random_policy(edit rng)
-  fresh = random_record(edit rng, policy)
-  for name, field in policy.fields {
-    for today, stage in stage_by_day(field, fresh) {
-      var record = copy fresh
-      _ = policy.age(edit record, day(today), coarsen)
+  before = random_record(edit rng, policy)
+  for today in 0..=last_day {
+    var record = copy before
+    expect policy.age(edit record, day(today), coarsen) == expected_plan(policy, [before], today)
+    for name, field in policy.fields {
       expect record.fields.get(name)
-        == kept_at(field, if is_held(field, fresh, today) { 0 } else { stage })
+        == kept_at(field, before, stage_after_late_run(field, before, today))
     }
+
+    // The order of the fields decides the order of the next plan.
+    expect record.fields.keys() == before.fields.keys().filter(name => record.fields.has(name))
   }
+}
+
+test "a plan for several records agrees with the model, and needs no values" (seed: u64) {
+  var rng = random.new(seed)
+  policy = random_policy(edit rng)
+  records = List.filled_by(rng.below(5), _ => random_record(edit rng, policy))
+  for today in 0..=last_day {
+    expected = expected_plan(policy, records, today)
+    expect policy.plan(records, day(today)) == expected
+    expect policy.plan(records.map(without_values), day(today)) == expected
+  }
+}
+
+fn without_values(record: Record<Text>) -> Record<()> {
+  fields = record.fields.map((name, kept) => (name, Kept { stage: kept.stage, value: () }))
+  Record { id: record.id, fields: Map.of_pairs(fields), events: record.events, holds: record.holds }
 }
 
 test "the next times are just the days on which the model changes" (seed: u64) {
@@ -202,7 +288,7 @@ test "in the model, an accepted copy never outlives its source" {
     policy = policy_of([source, derived]) else continue
     accepted += 1
     for _ in 0..10 {
-      record = random_record(edit rng, policy)
+      record = fresh_record(edit rng, policy)
       (source_stages, derived_stages) =
         (stage_by_day(source, record), stage_by_day(derived, record))
       for index, stage in derived.stages {
