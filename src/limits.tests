@@ -50,3 +50,8 @@ test "a long history is handled quickly" {
   disputes = List.filled_by(10_000, number => hold("dispute", number * 10, number * 10 + 1))
   expect expiry([event("delivered", 0)] + complaints, disputes) == day(99_999 + 30)
 }
+
+test "a limit is shown in days only if it's a whole number of them" {
+  expect "{Limit { keep: 48h, after: "login" }}" == "2 days after login"
+  expect "{Limit { keep: 25h, after: "login" }}" == "90000s after login"
+}

@@ -1,4 +1,5 @@
-import ./examples { address, limit, policy_of, verdict }
+import ./examples { address, address_with_country, limit, policy_of, verdict }
+import ./limits { Limit }
 
 test "a sound policy keeps its fields" {
   expect policy_of([address()]).fields["address"] == address()
@@ -17,7 +18,7 @@ test "a field needs a stage, and a limit can't be negative" {
   expect verdict([Field { ..address(), stages: [] }]) == "address has no stages"
 
   var field = address()
-  field.stages[0].limits = [limit(-1)]
+  field.stages[0].limits = [each(limit(-1), Limit { keep: -1us, after: "delivered" })]
   expect verdict([field]) == "address (exact) has a negative limit"
 }
 
@@ -44,6 +45,14 @@ test "a stage can't promise more time than a later one allows" {
 
   field.stages[0].limits = [each(limit(365), limit(366, after: "complaint"))]
   expect verdict([field]) == "accepted"
+}
+
+test "a stage can be cut short by any later one, and by as little as a microsecond" {
+  var field = address_with_country()
+  field.stages[1].limits = []
+  field.stages[2].limits[0].keep = 24h * 30 - 1us
+  expect verdict([field])
+    == "address (exact) can't last as long as it says, since the later stage country ends sooner"
 }
 
 test "a later stage may be shorter if it can be restarted" {
