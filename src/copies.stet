@@ -8,6 +8,7 @@ import ./limits { Limit, stricter_expires_first }
 import ./problems { PolicyProblem }
 
 internal fn copy_problems(fields: Map<Text, Field>) -> List<PolicyProblem> {
+  claim result.is_empty() == every _, derived in fields { is_tied_to_its_sources(fields, derived) }
   claim if result.is_empty() {
     every _, derived in fields { follows_its_sources(fields, derived) }
   }
@@ -18,6 +19,9 @@ internal fn copy_problems(fields: Map<Text, Field>) -> List<PolicyProblem> {
       every name, field in fields { _rest.has(name) or follows_its_sources(fields, field) }
     }
 
+    invariant problems.is_empty()
+      == every name, field in fields { _rest.has(name) or is_tied_to_its_sources(fields, field) }
+
     for problem in field_problems(fields, derived) { problems.push_unique(problem) }
   }
 
@@ -25,6 +29,7 @@ internal fn copy_problems(fields: Map<Text, Field>) -> List<PolicyProblem> {
 }
 
 fn field_problems(fields: Map<Text, Field>, derived: Field) -> List<PolicyProblem> {
+  claim result.is_empty() == is_tied_to_its_sources(fields, derived)
   claim if result.is_empty() { follows_its_sources(fields, derived) }
 
   var problems = List<PolicyProblem>()
@@ -45,6 +50,8 @@ fn source_problems(
   source: Source,
 ) -> List<PolicyProblem> {
   require stage < derived.stages.size
+  claim result.is_empty()
+    == (fields.get(source.field) is some(field) and is_tied_to(derived, stage, field, source.stage))
   claim if result.is_empty() { follows(fields, derived, stage, source) }
 
   origin = fields.get(source.field) else return [:unknown_source(derived.name, source)]
@@ -57,10 +64,9 @@ fn source_problems(
   var problems = hold_problems(derived, origin)
   own_limits = derived.limits_on(stage)
   for index, limit in limits {
-    invariant if problems.is_empty() {
-      hold_problems(derived, origin).is_empty()
-        and every i in 0..index { is_matched(limits[i], derived, stage) }
-    }
+    invariant problems.is_empty()
+      == (has_no_other_holds(derived, origin)
+        and every i in 0..index { is_matched(limits[i], derived, stage) })
 
     if not own_limits.any(own => own.is_as_strict_as(limit)) {
       problems.push(:outlives_source(derived.name, derived.stages[stage].name, source, limit))
@@ -75,9 +81,7 @@ fn source_problems(
 }
 
 fn hold_problems(derived: Field, origin: Field) -> List<PolicyProblem> {
-  claim result.is_empty()
-    == (derived.held_by.all(kind => origin.heeds(kind))
-      and derived.paused_by.all(kind => origin.paused_by.has(kind)))
+  claim result.is_empty() == has_no_other_holds(derived, origin)
 
   var problems = List<PolicyProblem>()
   for kind in derived.held_by {
@@ -119,9 +123,33 @@ internal spec fn follows(
   }
 }
 
+internal spec fn is_tied_to_its_sources(fields: Map<Text, Field>, derived: Field) -> Bool {
+  every index, stage in derived.stages {
+    every source in stage.reveals {
+      fields.get(source.field) is some(origin) and is_tied_to(derived, index, origin, source.stage)
+    }
+  }
+}
+
+// The rule that the README gives for writing a derived field. It decides whether a copy is
+// accepted, while `follows` is what it's meant to achieve.
+internal spec fn is_tied_to(derived: Field, stage: Size, origin: Field, revealed: Text) -> Bool {
+  origin_stage = origin.position(revealed)
+  origin_stage < origin.stages.size and every i in origin_stage..origin.stages.size {
+    every limit in origin.stages[i].limits {
+      is_matched(limit, derived, stage) and has_no_other_holds(derived, origin)
+    }
+  }
+}
+
+spec fn has_no_other_holds(derived: Field, origin: Field) -> Bool {
+  (every kind in derived.held_by { origin.held_by.has(kind) or origin.paused_by.has(kind) })
+    and every kind in derived.paused_by { origin.paused_by.has(kind) }
+}
+
 spec fn is_matched(limit: Limit, derived: Field, stage: Size) -> Bool {
   any i in stage..derived.stages.size {
-    any own in derived.stages[i].limits { own.is_as_strict_as(limit) }
+    any own in derived.stages[i].limits { own.is_within(limit) }
   }
 }
 
@@ -143,7 +171,7 @@ proof fn copy_is_past_first(derived: Field, stage: Size, origin: Field, origin_s
     } by {
       prove every j in stage..derived.stages.size {
         every own in derived.stages[j].limits {
-          if own.is_as_strict_as(limit) { derived.is_past(stage, history, at) }
+          if own.is_within(limit) { derived.is_past(stage, history, at) }
         }
       } by {
         stricter_expires_first(own, derived.paused_by, limit, origin.paused_by, history, at)

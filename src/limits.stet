@@ -55,6 +55,8 @@ internal fn Limit.expiry(self, history: History, paused_by: [Text]) -> Moment? {
 // Whether this limit expires no later than the other, whatever happens, if both heed the same
 // holds.
 internal fn Limit.is_as_strict_as(self, other: Limit) -> Bool {
+  claim result == @is_within(other)
+
   // A limit of zero expires as it starts, so nothing can restart it.
   @after == other.after
     and @keep <= other.keep
@@ -62,6 +64,14 @@ internal fn Limit.is_as_strict_as(self, other: Limit) -> Bool {
 }
 
 // The claims are written in these terms.
+
+// Whether a limit is from the same event as another, is no longer, and has no other restarts that
+// could matter.
+internal spec fn Limit.is_within(self, other: Limit) -> Bool {
+  @after == other.after
+    and @keep <= other.keep
+    and every event in @restarted_by { @keep == 0s or other.restarted_by.has(event) }
+}
 
 internal spec fn Limit.has_expired(self, history: History, paused_by: [Text], at: Moment) -> Bool {
   any from: Moment {
@@ -108,7 +118,7 @@ internal proof fn stricter_expires_first(
   history: History,
   at: Moment,
 ) {
-  require strict.is_as_strict_as(lax), every kind in fewer_kinds { kinds.has(kind) }
+  require strict.is_within(lax), every kind in fewer_kinds { kinds.has(kind) }
   claim if lax.has_expired(history, kinds, at) { strict.has_expired(history, fewer_kinds, at) }
 
   prove every from: Moment {

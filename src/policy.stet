@@ -1,8 +1,9 @@
 // A policy, and the checks that it has to pass before it can be used.
 part plans, aging
 
-import ./copies { copy_problems, follows_its_sources }
+import ./copies { copy_problems, follows_its_sources, is_tied_to, is_tied_to_its_sources }
 import ./fields { Field, Stage }
+import ./limits { Limit }
 import ./problems { InvalidPolicy, PolicyProblem }
 
 pub type Policy {
@@ -20,12 +21,24 @@ pub type Policy {
 // A policy is also refused if a derived field could keep detail longer than its source. The failure
 // lists all the problems that were found.
 pub fn Policy.new(events: [Text], holds: [Text], fields: [Field]) -> Policy fails InvalidPolicy {
+  claim succeeds == is_sound(events, holds, fields)
+  claim if succeeds { result.events == events and result.holds == holds }
   claim if succeeds {
-    every field in fields { result.fields.get(field.name) == field }
+    (every field in fields { result.fields.get(field.name) == field })
+      and every _, field in result.fields { fields.has(field) }
   }
 
   var problems = List<PolicyProblem>(), by_name = Map<Text, Field>()
   for index, field in fields {
+    invariant problems.is_empty()
+      == (has_distinct_names(fields[..index]) and every i in 0..index {
+        uses_only(fields[i], events, holds) and has_sound_stages(fields[i])
+      })
+
+    invariant every name, each in by_name {
+      each.name == name and any i in 0..index { fields[i] == each }
+    }
+
     invariant if problems.is_empty() {
       every i in 0..index { by_name.get(fields[i].name) == fields[i] }
     }
@@ -40,8 +53,18 @@ pub fn Policy.new(events: [Text], holds: [Text], fields: [Field]) -> Policy fail
     problems.append(stage_problems(field))
   }
 
-  for kind in holds {
+  spec had_none = problems.is_empty()
+  for index, kind in holds {
+    invariant problems.is_empty()
+      == (had_none and every i in 0..index { is_named(holds[i], fields) })
+
     if not fields.any(field => field.heeds(kind)) { problems.push(:unused_hold(kind)) }
+  }
+
+  prove if had_none {
+    every field in fields {
+      is_tied_to_its_sources(by_name, field) == has_sound_sources(field, fields)
+    }
   }
 
   problems.append(copy_problems(by_name))
@@ -50,14 +73,27 @@ pub fn Policy.new(events: [Text], holds: [Text], fields: [Field]) -> Policy fail
 }
 
 fn undeclared_names(field: Field, events: [Text], holds: [Text]) -> List<PolicyProblem> {
+  claim result.is_empty() == uses_only(field, events, holds)
+
   var problems = List<PolicyProblem>()
-  for limit in field.limits_on(0) {
-    for event in [limit.after] + limit.restarted_by {
+  limits = field.limits_on(0)
+  for index, limit in limits {
+    invariant problems.is_empty() == every i in 0..index { names_only(limits[i], events) }
+
+    spec was_empty = problems.is_empty()
+    names = [limit.after] + limit.restarted_by
+    for at, event in names {
+      invariant problems.is_empty() == (was_empty and every i in 0..at { events.has(names[i]) })
+
       if not events.has(event) { problems.push_unique(:undeclared_event(field.name, event)) }
     }
   }
 
-  for kind in field.held_by + field.paused_by {
+  spec had_none = problems.is_empty()
+  kinds = field.held_by + field.paused_by
+  for index, kind in kinds {
+    invariant problems.is_empty() == (had_none and every i in 0..index { holds.has(kinds[i]) })
+
     if not holds.has(kind) { problems.push_unique(:undeclared_hold(field.name, kind)) }
   }
 
@@ -65,7 +101,7 @@ fn undeclared_names(field: Field, events: [Text], holds: [Text]) -> List<PolicyP
 }
 
 fn stage_problems(field: Field) -> List<PolicyProblem> {
-  claim if result.is_empty() { field.has_distinct_stages() }
+  claim result.is_empty() == has_sound_stages(field)
 
   if field.stages.is_empty() { return [:no_stages(field.name)] }
 
@@ -92,7 +128,64 @@ fn stage_problems(field: Field) -> List<PolicyProblem> {
 // Whether one of a stage's limits could never be reached. Its author probably expected the stages'
 // times to add up, and would lose the data early.
 fn cuts_short(later: Stage, stage: Stage) -> Bool {
+  claim result == ends_sooner(later, stage)
+
   stage.limits.any(limit => {
     later.limits.any(other => other.keep < limit.keep and other.is_as_strict_as(limit))
   })
+}
+
+// The claims are written in these terms.
+
+spec fn is_sound(events: [Text], holds: [Text], fields: [Field]) -> Bool {
+  has_distinct_names(fields)
+    and (every field in fields { uses_only(field, events, holds) and has_sound_stages(field) })
+    and (every kind in holds { is_named(kind, fields) })
+    and every field in fields { has_sound_sources(field, fields) }
+}
+
+spec fn has_distinct_names(fields: [Field]) -> Bool {
+  every j in 0..fields.size {
+    every i in 0..j { fields[i].name != fields[j].name }
+  }
+}
+
+spec fn is_named(kind: Text, fields: [Field]) -> Bool {
+  any field in fields { field.held_by.has(kind) or field.paused_by.has(kind) }
+}
+
+// Whether a field mentions no events or kinds of hold but these.
+spec fn uses_only(field: Field, events: [Text], holds: [Text]) -> Bool {
+  (every kind in field.held_by { holds.has(kind) })
+    and (every kind in field.paused_by { holds.has(kind) })
+    and every stage in field.stages {
+      every limit in stage.limits { names_only(limit, events) }
+    }
+}
+
+spec fn names_only(limit: Limit, events: [Text]) -> Bool {
+  events.has(limit.after) and every event in limit.restarted_by { events.has(event) }
+}
+
+spec fn has_sound_stages(field: Field) -> Bool {
+  field.stages.size > 0 and field.has_distinct_stages() and every i, stage in field.stages {
+    (every limit in stage.limits { limit.keep >= 0s })
+      and every j in i + 1..field.stages.size { not ends_sooner(field.stages[j], stage) }
+  }
+}
+
+spec fn has_sound_sources(field: Field, fields: [Field]) -> Bool {
+  every index, stage in field.stages {
+    every source in stage.reveals {
+      any origin in fields {
+        origin.name == source.field and is_tied_to(field, index, origin, source.stage)
+      }
+    }
+  }
+}
+
+spec fn ends_sooner(later: Stage, stage: Stage) -> Bool {
+  any limit in stage.limits {
+    any other in later.limits { other.is_within(limit) and other.keep != limit.keep }
+  }
 }
