@@ -65,6 +65,24 @@ test "a value that can't be coarsened changes nothing, and can still be removed"
   expect record.fields.is_empty()
 }
 
+test "coarsen is given the field's name, and only for the stages that are kept" {
+  var record = order("a", 0)
+  _ = shop().age(edit record, day(400), (field, stage, value) => "{field}/{stage}({value})")
+  expect contents(record)
+    == ["address (country): address/country(address/town(4 Mill Lane, Ely, England))"]
+}
+
+test "a record that doesn't fit is refused and left alone" {
+  var record = Record { ..order("a", 0), holds: [hold("lawsiut", 0)] }
+  before = record
+  expect shop().age(edit record, day(400), coarsen) fails InvalidRecord {
+    record: "a",
+    problem: :unknown_hold("lawsiut"),
+  }
+
+  expect record == before
+}
+
 test "a record's values can be of any type" {
   var record = Record<Int> {
     id: "a",
