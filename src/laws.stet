@@ -4,22 +4,23 @@
 // Don't name it proved.stet. With such a file in the project, `stet prove` no longer tries the
 // generic functions when it proves ageout.stet, and reports their loops there as not proved.
 //
+// Each law takes `coarsen` as a parameter, so that it's proved for any function without effects.
+//
 // A stage is given by its position, so a higher one has less detail, and the highest is removal.
 import ./fields { Field, Source }
 import ./holds { is_reached }
-import ./policy { Plan, Policy, is_due_again }
+import ./policy { Plan, Policy, is_due_again, value_at }
 import ./records { Record }
 
-pub data Blank {}
-
-// It can fail, so that the proofs cover that too.
-fn coarsen(_field: Str, stage: Str, value: Text) -> Text {
-  if value.is_empty() { fail Blank {} }
-  "{value} {stage}"
-}
+pub data Failed {}
 
 // A field never regains detail, whatever the time and the record's history.
-pub fn never_regains_detail(policy: Policy, edit record: Record<Text>, now: Moment) {
+pub fn never_regains_detail(
+  policy: Policy,
+  edit record: Record<Text>,
+  now: Moment,
+  coarsen: fn(Str, Str, Text) -> Text fails Failed,
+) {
   claim every _, field in policy.fields { record.stage_of(field) >= (old record).stage_of(field) }
   claim every name, _ in record.fields { (old record).fields.has(name) }
 
@@ -27,7 +28,12 @@ pub fn never_regains_detail(policy: Policy, edit record: Record<Text>, now: Mome
 }
 
 // A held field is never reduced.
-pub fn held_field_is_untouched(policy: Policy, edit record: Record<Text>, now: Moment) {
+pub fn held_field_is_untouched(
+  policy: Policy,
+  edit record: Record<Text>,
+  now: Moment,
+  coarsen: fn(Str, Str, Text) -> Text fails Failed,
+) {
   claim every name, field in policy.fields {
     if is_under_hold(field, old record, now) {
       record.fields.get(name) == (old record).fields.get(name)
@@ -52,35 +58,73 @@ pub fn plan_spares_held_fields(policy: Policy, records: [Record<Text>], now: Mom
   policy.plan(records, now)
 }
 
-// Any earlier runs make no difference to the stage in which a run leaves a field that isn't held.
+pub data Succeeded { punctual: Bool, late: Bool }
+
+// Earlier runs, even ones that fail, make no difference to whether a run succeeds, or to the stage
+// and the value that it leaves in a field that isn't held.
 pub fn late_run_catches_up(
   policy: Policy,
   edit punctual: Record<Text>,
   edit late: Record<Text>,
   runs: [Moment],
   now: Moment,
-) {
-  proved require identical(punctual, late)
-  proved require every run in runs { run <= now }
-  claim if succeeds {
-    every _, field in policy.fields {
-      is_under_hold(field, late, now) or punctual.stage_of(field) == late.stage_of(field)
+  coarsen: fn(Str, Str, Text) -> Text fails Failed,
+) -> Succeeded {
+  require punctual == late, runs.all(run => run <= now)
+  claim result.punctual == result.late
+  claim every name, field in policy.fields {
+    if result.late and not is_under_hold(field, late, now) {
+      punctual.fields.get(name) == late.fields.get(name)
     }
+  }
+
+  claim if result.late and every _, field in policy.fields { not is_under_hold(field, late, now) } {
+    punctual == late
   }
 
   for run in runs {
     invariant identical(punctual, Record { ..late, fields: punctual.fields })
+    invariant policy.fits(punctual) == policy.fits(late)
     invariant every _, field in policy.fields {
       late.stage_of(field) <= punctual.stage_of(field)
         and (punctual.stage_of(field) == late.stage_of(field)
           or field.is_past(punctual.stage_of(field) - 1, late.history(), now))
     }
 
-    _ = policy.age(edit punctual, run, coarsen)
+    invariant every _, field in policy.fields { is_on_the_way(field, late, punctual, coarsen) }
+
+    spec before = punctual
+    _ = policy.age(edit punctual, run, coarsen) catch _ { continue }
+    prove every _, field in policy.fields { is_on_the_way(field, late, punctual, coarsen) } by {
+      same_from_there(field, late, before, punctual.stage_of(field), coarsen)
+    }
   }
 
-  _ = policy.age(edit punctual, now, coarsen)
-  _ = policy.age(edit late, now, coarsen)
+  spec history = late.history()
+  prove every _, field in policy.fields {
+    is_under_hold(field, late, now)
+      or field.stage_due(punctual.stage_of(field), history, now)
+        == field.stage_due(late.stage_of(field), history, now)
+  }
+
+  prove every _, field in policy.fields {
+    to = field.stage_due(punctual.stage_of(field), history, now)
+    to == field.stages.size
+      or value_at(field, punctual, to, coarsen) == value_at(field, late, to, coarsen)
+  } by {
+    same_from_there(
+      field,
+      late,
+      punctual,
+      field.stage_due(punctual.stage_of(field), history, now),
+      coarsen,
+    )
+  }
+
+  var succeeded = Succeeded { punctual: true, late: true }
+  _ = policy.age(edit punctual, now, coarsen) catch _ { succeeded.punctual = false }
+  _ = policy.age(edit late, now, coarsen) catch _ { succeeded.late = false }
+  succeeded
 }
 
 // Nothing becomes due before the reported next time, and something does then.
@@ -89,8 +133,9 @@ pub fn next_time_is_exact(
   edit record: Record<Text>,
   now: Moment,
   later: Moment,
+  coarsen: fn(Str, Str, Text) -> Text fails Failed,
 ) -> Bool {
-  proved require now <= later
+  require now <= later
   claim if succeeds { result }
 
   next = policy.age(edit record, now, coarsen).next
@@ -115,7 +160,12 @@ pub fn next_time_is_exact(
 }
 
 // A run that takes detail from a field also takes it from every field that reveals that detail.
-pub fn no_copy_outlives_its_source(policy: Policy, edit record: Record<Text>, now: Moment) {
+pub fn no_copy_outlives_its_source(
+  policy: Policy,
+  edit record: Record<Text>,
+  now: Moment,
+  coarsen: fn(Str, Str, Text) -> Text fails Failed,
+) {
   claim every _, derived in policy.fields {
     every index, stage in derived.stages {
       every source in stage.reveals {
@@ -140,4 +190,33 @@ spec fn is_under_hold(field: Field, record: Record<Text>, at: Moment) -> Bool {
       and hold.from <= at
       and if hold.until is some(until) { at < until } else { true }
   }
+}
+
+// Whether a field of `aged`, if it's still there, has the value that comes from coarsening `start`.
+spec fn is_on_the_way(
+  field: Field,
+  start: Record<Text>,
+  aged: Record<Text>,
+  coarsen: fn(Str, Str, Text) -> Text fails Failed,
+) -> Bool {
+  kept = aged.fields.get(field.name) else return true
+  value_at(field, start, aged.stage_of(field), coarsen) == kept.value
+}
+
+// Stopping on the way makes no difference to the values that follow.
+proof fn same_from_there(
+  field: Field,
+  start: Record<Text>,
+  aged: Record<Text>,
+  to: Int,
+  coarsen: fn(Str, Str, Text) -> Text fails Failed,
+) {
+  require start.stage_of(field) <= aged.stage_of(field) <= to
+  require is_on_the_way(field, start, aged, coarsen)
+  decreases to
+  claim if aged.fields.has(field.name) {
+    value_at(field, aged, to, coarsen) == value_at(field, start, to, coarsen)
+  }
+
+  if to > aged.stage_of(field) { same_from_there(field, start, aged, to - 1, coarsen) }
 }
