@@ -26,6 +26,15 @@ pub fn Policy.plan<Value: Owned>(self, records: [Record<Value>], now: Moment) ->
     }
   }
 
+  // Each reduction is listed once for each record that calls for it, even if records share an id.
+  claim if succeeds {
+    every each: Reduction {
+      result.reductions.count_of(each)
+        == records.count(record => @is_called_for(each, record, record.history(), now))
+    }
+  }
+
+  claim if succeeds and records.all_distinct(record => record.id) { result.has_no_repeats() }
   claim if succeeds {
     every record in records {
       every _, field in @fields { result.attends_to(field, record, record.history(), now) }
@@ -49,6 +58,13 @@ pub fn Policy.plan<Value: Owned>(self, records: [Record<Value>], now: Moment) ->
       every _, field in @fields { all.attends_to(field, records[i], records[i].history(), now) }
     }
 
+    invariant every each: Reduction {
+      all.reductions.count_of(each)
+        == records[..index].count(done => @is_called_for(each, done, done.history(), now))
+    }
+
+    invariant if records.all_distinct(each => each.id) { all.has_no_repeats() }
+
     plan = @plan_record(record, now)
     all.next = earlier(all.next, plan.next)
     all.reductions.append(plan.reductions)
@@ -65,6 +81,13 @@ pub fn Policy.plan_record<Value: Owned>(self, record: Record<Value>, now: Moment
   claim fails == not @fits(record)
   claim if succeeds {
     every each in result.reductions { @is_called_for(each, record, past, now) }
+  }
+
+  claim if succeeds {
+    every each: Reduction {
+      result.reductions.count_of(each)
+        == if @is_called_for(each, record, past, now) { 1 } else { 0 }
+    }
   }
 
   claim if succeeds { result.has_no_repeats() }
@@ -84,6 +107,15 @@ pub fn Policy.plan_record<Value: Owned>(self, record: Record<Value>, now: Moment
     invariant every done, each in record.fields { _rest.has(done) or @has_stage(done, each.stage) }
     invariant every each in plan.reductions { @is_called_for(each, record, history, now) }
     invariant plan.has_no_repeats() and every each in plan.reductions { not _rest.has(each.field) }
+    invariant every each: Reduction {
+      plan.reductions.count_of(each)
+        == if not _rest.has(each.field) and @is_called_for(each, record, history, now) {
+          1
+        } else {
+          0
+        }
+    }
+
     invariant every done, field in @fields {
       _rest.has(done) or plan.attends_to(field, record, history, now)
     }
@@ -163,14 +195,19 @@ internal spec fn Policy.is_called_for<Value: Owned>(
     and from < to
     and to == field.stage_due(from, history, now)
     and (reduction.to is none) == (to == field.stages.size)
-    and (reduction.to is none
-      or reduction.via == field.stages[from + 1..to].map(stage => stage.name))
+    and if reduction.to is none {
+      reduction.via.is_empty()
+    } else {
+      reduction.via == field.stages[from + 1..to].map(stage => stage.name)
+    }
 }
 
 // A field that was listed twice would be coarsened twice.
 internal spec fn Plan.has_no_repeats(self) -> Bool {
   every j in 0..@reductions.size {
-    every i in 0..j { @reductions[i].field != @reductions[j].field }
+    every i in 0..j {
+      @reductions[i].record != @reductions[j].record or @reductions[i].field != @reductions[j].field
+    }
   }
 }
 
