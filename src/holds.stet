@@ -97,7 +97,13 @@ internal spec fn free_time(holds: [Hold], kinds: [Text], from: Moment, to: Momen
   free_time(holds, kinds, from, to - 1us) + if is_held(holds, kinds, to - 1us) { 0 } else { 1 }
 }
 
-proof fn time_passes_while_free(holds: [Hold], kinds: [Text], from: Moment, a: Moment, b: Moment) {
+internal proof fn time_passes_while_free(
+  holds: [Hold],
+  kinds: [Text],
+  from: Moment,
+  a: Moment,
+  b: Moment,
+) {
   require from <= a <= b
   require every at: Moment {
     if a <= at < b { not is_held(holds, kinds, at) }

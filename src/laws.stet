@@ -8,7 +8,7 @@
 //
 // A stage is given by its position, so a higher one has less detail, and the highest is removal.
 import ./fields { Field, Source }
-import ./holds { is_reached }
+import ./holds { is_reached, time_passes_while_free }
 import ./policy { Plan, Policy, is_due_again, value_at }
 import ./records { Record }
 
@@ -56,6 +56,71 @@ pub fn plan_spares_held_fields(policy: Policy, records: [Record<Text>], now: Mom
   }
 
   policy.plan(records, now)
+}
+
+// No detail is lost early. A field only leaves a stage if a limit on it, or on a later one, has had
+// its full length since an event that starts it.
+pub fn nothing_goes_early(
+  policy: Policy,
+  edit record: Record<Text>,
+  now: Moment,
+  coarsen: fn(Str, Str, Text) -> Text fails Failed,
+) {
+  claim every _, field in policy.fields {
+    every left in (old record).stage_of(field)..record.stage_of(field) {
+      any i in left..field.stages.size {
+        any limit in field.stages[i].limits {
+          any event in record.events {
+            event.name == limit.after and event.at <= now and now - event.at >= limit.keep
+          }
+        }
+      }
+    }
+  }
+
+  _ = policy.age(edit record, now, coarsen)
+}
+
+// No detail lingers. Once a record has had no events or holds for as long as a limit that's been
+// started, a run takes the field past that limit's stage.
+pub fn nothing_lingers(
+  policy: Policy,
+  edit record: Record<Text>,
+  quiet_since: Moment,
+  now: Moment,
+  coarsen: fn(Str, Str, Text) -> Text fails Failed,
+) {
+  require quiet_since <= now
+  require record.events.all(event => event.at <= quiet_since)
+  require record.holds.all(hold => hold.until is some(until) and until <= quiet_since)
+  claim if succeeds {
+    every _, field in policy.fields {
+      every index, stage in field.stages {
+        every limit in stage.limits {
+          if now - quiet_since >= limit.keep
+              and record.events.any(event => event.name == limit.after) {
+            record.stage_of(field) > index
+          }
+        }
+      }
+    }
+  }
+
+  spec history = record.history()
+  prove every _, field in policy.fields {
+    every stage in field.stages {
+      every limit in stage.limits {
+        if now - quiet_since >= limit.keep
+            and record.events.any(event => event.name == limit.after) {
+          limit.is_used_up(history, field.paused_by, quiet_since, now)
+        }
+      }
+    }
+  } by {
+    time_passes_while_free(history.holds, field.paused_by, quiet_since, quiet_since, now)
+  }
+
+  _ = policy.age(edit record, now, coarsen)
 }
 
 pub data Succeeded { punctual: Bool, late: Bool }
