@@ -18,6 +18,8 @@ pub fn Policy.age<Value: Owned + Copy, E>(
   spec before = old record
   spec history = before.history()
 
+  claim never panics
+  claim terminates
   claim if fails { identical(record, before) }
   claim identical(record, Record { ..before, fields: record.fields })
   claim if succeeds {

@@ -19,6 +19,8 @@ pub data Plan { reductions: List<Reduction>, next: Moment? }
 // Returns what's due at `now`, in the order of the records and their fields.
 pub fn Policy.plan<Value: Owned>(self, records: [Record<Value>], now: Moment) -> Plan
     fails InvalidRecord {
+  claim never panics
+  claim terminates
   claim fails == any record in records { not @fits(record) }
   claim if succeeds {
     every each in result.reductions {
@@ -78,6 +80,8 @@ pub fn Policy.plan_record<Value: Owned>(self, record: Record<Value>, now: Moment
     fails InvalidRecord {
   spec past = record.history()
 
+  claim never panics
+  claim terminates
   claim fails == not @fits(record)
   claim if succeeds {
     every each in result.reductions { @is_called_for(each, record, past, now) }

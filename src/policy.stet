@@ -21,6 +21,8 @@ pub type Policy {
 // A policy is also refused if a derived field could keep detail longer than its source. The failure
 // lists all the problems that were found.
 pub fn Policy.new(events: [Text], holds: [Text], fields: [Field]) -> Policy fails InvalidPolicy {
+  claim never panics
+  claim terminates
   claim succeeds == is_sound(events, holds, fields)
   claim if succeeds { result.events == events and result.holds == holds }
   claim if succeeds {
