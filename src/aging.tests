@@ -72,6 +72,17 @@ test "coarsen is given the field's name, and only for the stages that are kept" 
     == ["address (country): address/country(address/town(4 Mill Lane, Ely, England))"]
 }
 
+test "coarsen is called once for each stage, and not at all for a field that's removed" {
+  (today, expected) = each((29, ""), (30, "town "), (400, "town country "), (730, ""))
+  var record = order("a", 0), calls = ""
+  _ = shop().age(edit record, day(today), (_, stage, value) => {
+    calls.add("{stage} ")
+    value
+  })
+
+  expect calls == expected
+}
+
 test "a record that doesn't fit is refused and left alone" {
   var record = Record { ..order("a", 0), holds: [hold("lawsiut", 0)] }
   before = record

@@ -12,6 +12,9 @@ test "fields and stages need names of their own" {
   var field = address()
   field.stages[1].name = "exact"
   expect verdict([field]) == "address has more than one stage named exact"
+
+  field.stages.push(field.stages[1])
+  expect verdict([field]) == "address has more than one stage named exact"
 }
 
 test "a field needs a stage, and a limit can't be negative" {
@@ -27,7 +30,7 @@ test "every misspelled name is reported, once" {
   for edit stage in field.stages { stage.limits[0].after = "deliverd" }
   field.stages[1].limits[0].restarted_by = ["complant"]
   field.held_by = ["lawsiut"]
-  field.paused_by.push("audit")
+  field.paused_by.append(["audit", "lawsiut"])
   expect verdict([field]).split_text("; ").list() == [
     "address names the undeclared event deliverd",
     "address names the undeclared event complant",
