@@ -15,10 +15,6 @@ internal fn copy_problems(fields: Map<Text, Field>) -> List<PolicyProblem> {
 
   var problems = List<PolicyProblem>()
   for _, derived in fields {
-    invariant if problems.is_empty() {
-      every name, field in fields { _rest.has(name) or follows_its_sources(fields, field) }
-    }
-
     invariant problems.is_empty()
       == every name, field in fields { _rest.has(name) or is_tied_to_its_sources(fields, field) }
 

@@ -65,7 +65,6 @@ internal fn Field.review(self, current: Size, history: History, now: Moment) -> 
   // `end` is the earliest expiry among the stages from `stage` on.
   var stage = @stages.size, end: Moment? = none
   while stage > current {
-    invariant current <= stage <= @stages.size
     invariant every at: Moment { is_reached(end, at) == @is_past(stage, history, at) }
     invariant not (is_free and is_reached(end, now))
 

@@ -165,6 +165,7 @@ pub fn late_run_catches_up(
     }
   }
 
+  // Both records are due to reach the same stages, and by the same values.
   spec history = late.history()
   prove every _, field in policy.fields {
     is_under_hold(field, late, now)
@@ -205,8 +206,9 @@ pub fn next_time_is_exact(
 
   next = policy.age(edit record, now, coarsen).next
 
-  // The fields are now in the stages for which `next` was worked out.
   prove identical(record.history(), (old record).history())
+
+  // The fields are now in the stages for which `next` was worked out.
   prove every _, field in policy.fields {
     field.is_due(record.stage_of(field), record.history(), later)
       == is_due_again(field, old record, (old record).history(), now, later)

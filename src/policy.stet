@@ -45,10 +45,6 @@ pub fn Policy.new(events: [Text], holds: [Text], fields: [Field]) -> Policy fail
       every i in 0..index { by_name.get(fields[i].name) == fields[i] }
     }
 
-    invariant if problems.is_empty() {
-      every name, each in by_name { each.name == name and each.has_distinct_stages() }
-    }
-
     if by_name.has(field.name) { problems.push(:repeated_field(field.name)) }
     by_name[field.name] = field
     problems.append(undeclared_names(field, events, holds))
@@ -61,12 +57,6 @@ pub fn Policy.new(events: [Text], holds: [Text], fields: [Field]) -> Policy fail
       == (had_none and every i in 0..index { is_named(holds[i], fields) })
 
     if not fields.any(field => field.heeds(kind)) { problems.push(:unused_hold(kind)) }
-  }
-
-  prove if had_none {
-    every field in fields {
-      is_tied_to_its_sources(by_name, field) == has_sound_sources(field, fields)
-    }
   }
 
   problems.append(copy_problems(by_name))
