@@ -10,6 +10,9 @@
   Calendar months would need a time zone, and have no clear meaning for a clock that's been paused.
 - **Does "only the town for a year" count from the event, or from the end of the first month?** From
   the event. Every limit names its own.
+- **Should a value that can't be coarsened hold up the record's other fields?** Today it does: `age`
+  fails and changes nothing, so another field can stay past its time until that value is mended or
+  due for removal. `plan_record` still lists all that's due.
 
 ## Rules that must always hold
 1. A field never regains detail.
@@ -37,5 +40,6 @@
 - A policy is also refused for a repeated field or stage, a field with no stages, a negative limit,
   an undeclared event or hold, a declared hold that no field names, or a limit that a later stage's
   always comes before.
+- If two fields share a name, only the last is checked as a copy or a source.
 - The check on copies assumes that events can come in any order, and matches limits one to one. So it
   may refuse a copy that's safe in practice. Giving the copy its source's limits too mends that.

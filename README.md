@@ -75,24 +75,40 @@ stage in a reduction's `via`, and then to `to`. If `to` is none, remove the fiel
 - A field never goes back to an earlier stage, and a removed one never returns.
 - A held field is left exactly as it was, and no plan asks for it to be reduced.
 - A run moves every other field just past the stages whose limits have expired, counting restarts
-  and pauses to the microsecond. A plan lists exactly those reductions.
-- Given the same events and holds, one late run leaves each field in the same stage as any number of
-  earlier runs followed by that one, unless the field is held at that moment. A held field catches
-  up at the first run after its release.
+  and pauses to the microsecond. No stage ends until a limit has had its full length, and none
+  survives a run once the record has had no events or holds for as long as a limit that's started.
+- A plan lists exactly those reductions, each once for each record that needs it. If the records'
+  ids differ, no field of a record is listed twice.
+- The value that `age` leaves in a field is what `coarsen` makes of the old one, given the field's
+  name and each stage that it enters, in order.
+- `plan`, `plan_record` and `age` refuse just the records described above. `age` succeeds on any
+  other unless one of those calls of `coarsen` fails, and a failure changes nothing.
+- Given the same events and holds, one late run leaves each field with the same stage and value as
+  any number of earlier runs followed by that one, unless the field is held at that moment. It
+  succeeds just when the last of those would. A held field catches up at the first run after its
+  release.
 - Given the same events and holds, nothing becomes due before the reported next time, and something
   does then.
+- A policy is accepted exactly when it follows the rule for derived fields above, and has none of
+  the mistakes that NOTES.md lists. It then holds just the fields, events and holds that you gave.
 - Under an accepted policy, a run that takes a source past a stage leaves no field in a stage that's
   declared to reveal it.
+- The four calls always end and never panic, as long as `coarsen` does the same and memory lasts.
 
-The proofs about `age` are checked for Text values, with one sample `coarsen` that can fail.
+**Where the proofs stop.** The claims on `plan`, `plan_record` and `age` are checked for Text and Int
+values, and the laws in src/laws.stet, such as the one about late runs, for Text. They cover any
+`coarsen` that only computes its answer from its arguments, and not one that reads a clock, calls a
+service or edits a variable. (Where `stet prove` says "only for the closures and arguments that this
+program passes", that's its second proof of `age`, for the demo.) The laws are about `age`, so they
+don't cover code of yours that makes a plan's reductions.
 
 ## What's only tested
-- That late and punctual runs give the same *values*, because `coarsen` is called for each stage in
-  turn. This needs your `coarsen` to always give the same answer for the same arguments.
+- The order of a plan's reductions, and that `age` keeps a record's fields in order.
+- That `coarsen` is called no more often than needed, and never for a field that's being removed.
 - That runs which don't yet know of later events and holds agree with a day-by-day model.
-- That sound policies are accepted, the other checks on a policy, and the wording of each refusal.
+- Which problems a refusal names, that a policy's refusal lists them all, and their wording.
+- That `days` gives 24 hours for each day.
 
-Nothing checks that your `coarsen` really drops detail, or that `reveals` lists every copy. Two
-internal checks, on a stage's position and a field's presence, are left to run time.
+Nothing checks that your `coarsen` really drops detail, or that `reveals` lists every copy.
 
 Planning a million records, each with five fields, ten events and a hold, takes about two seconds.
