@@ -104,3 +104,20 @@ test "a record's values can be of any type" {
   _ = shop().age(edit record, day(400), (_, _, code) => code / 10)
   expect record.fields["address"].value == 902
 }
+
+test "a value that can't be coarsened doesn't keep the other fields past their time" {
+  var record = order("a", 0)
+  record.fields["address"].value = "England"
+  expect shop().age(edit record, day(100), coarsen) fails Malformed {}
+  expect contents(record) == ["address (exact): England"]
+}
+
+test "a late run that fails gets as far as punctual ones did" {
+  var punctual = order("a", 0)
+  punctual.fields["address"].value = "Ely, England"
+  var late = copy punctual
+  for today in [30, 90] { _ = shop().age(edit punctual, day(today), coarsen) }
+  expect shop().age(edit punctual, day(400), coarsen) fails Malformed {}
+  expect shop().age(edit late, day(400), coarsen) fails Malformed {}
+  expect late == punctual
+}
