@@ -127,6 +127,18 @@ internal spec fn can_reach<Value: Owned + Copy, E>(
   to == field.stages.size or value_at(field, record, to, coarsen) is not none
 }
 
+// Whether `coarsen` fails on the value that a field has now, for the stage that comes next.
+internal spec fn is_stuck<Value: Owned + Copy, E>(
+  field: Field,
+  record: Record<Value>,
+  coarsen: fn(Str, Str, Value) -> Value fails E,
+) -> Bool {
+  kept = record.fields.get(field.name) else return false
+  stage = field.stages.get(record.stage_of(field) + 1) else return false
+  _ = coarsen(field.name, stage.name, kept.value) catch _ { return true }
+  false
+}
+
 proof fn failure_is_final<Value: Owned + Copy, E>(
   field: Field,
   record: Record<Value>,

@@ -9,7 +9,7 @@
 // A stage is given by its position, so a higher one has less detail, and the highest is removal.
 import ./fields { Field, Source }
 import ./holds { is_reached, time_passes_while_free }
-import ./policy { Plan, Policy, is_due_again, value_at }
+import ./policy { Plan, Policy, is_due_again, is_stuck, value_at }
 import ./records { Record }
 
 pub data Failed {}
@@ -82,7 +82,8 @@ pub fn nothing_goes_early(
 }
 
 // No detail lingers. Once a record has had no events or holds for as long as a limit that's been
-// started, a run takes the field past that limit's stage.
+// started, a run takes the field past that limit's stage. The only excuse is that `coarsen` fails
+// on that field's own value, and even that doesn't put off its removal.
 pub fn nothing_lingers(
   policy: Policy,
   edit record: Record<Text>,
@@ -93,13 +94,14 @@ pub fn nothing_lingers(
   require quiet_since <= now
   require record.events.all(event => event.at <= quiet_since)
   require record.holds.all(hold => hold.until is some(until) and until <= quiet_since)
-  claim if succeeds {
+  claim if policy.fits(old record) {
     every _, field in policy.fields {
       every index, stage in field.stages {
         every limit in stage.limits {
           if now - quiet_since >= limit.keep
               and record.events.any(event => event.name == limit.after) {
             record.stage_of(field) > index
+              or (fails and index < field.stages.size - 1 and is_stuck(field, record, coarsen))
           }
         }
       }
@@ -125,8 +127,8 @@ pub fn nothing_lingers(
 
 pub data Succeeded { punctual: Bool, late: Bool }
 
-// Earlier runs, even ones that fail, make no difference to whether a run succeeds, or to the stage
-// and the value that it leaves in a field that isn't held.
+// Earlier runs make no difference to whether a run succeeds, or to the stage and the value that it
+// leaves in a field that isn't held. Any of the runs may fail, including the last.
 pub fn late_run_catches_up(
   policy: Policy,
   edit punctual: Record<Text>,
@@ -138,12 +140,10 @@ pub fn late_run_catches_up(
   require punctual == late, runs.all(run => run <= now)
   claim result.punctual == result.late
   claim every name, field in policy.fields {
-    if result.late and not is_under_hold(field, late, now) {
-      punctual.fields.get(name) == late.fields.get(name)
-    }
+    if not is_under_hold(field, late, now) { punctual.fields.get(name) == late.fields.get(name) }
   }
 
-  claim if result.late and every _, field in policy.fields { not is_under_hold(field, late, now) } {
+  claim if every _, field in policy.fields { not is_under_hold(field, late, now) } {
     punctual == late
   }
 

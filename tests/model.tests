@@ -231,6 +231,74 @@ test "one late run agrees with the model, but leaves held fields as they are" (s
   }
 }
 
+data Refused { field: Text }
+
+// Runs `age` with a `coarsen` that can't make the given stage of each field. Checks that every
+// field ends in the stage that's due, or as near to it as it can get, and that the first to fall
+// short is reported.
+fn expect_best_effort(
+  policy: Policy,
+  edit record: Record<Text>,
+  start: Record<Text>,
+  today: Int,
+  refused: Map<Text, Int>,
+  stage_due: fn(Field) -> Int,
+) {
+  var reported: Text? = none
+  _ = policy.age(edit record, day(today), (field, stage, value) => {
+    if stage == "{refused[field]}" { fail Refused { field } }
+    coarsen(field, stage, value)
+  }) catch Refused(e) {
+    reported = e.field
+  }
+
+  var stuck = List<Text>()
+  for name, _ in start.fields {
+    field = policy.fields[name]
+    var stage = stage_due(field)
+    if first_stage(field, start) < refused[name] <= stage < field.stages.size {
+      stage = refused[name] - 1
+      if not is_held(field, start, today) { stuck.push(name) }
+    }
+
+    expect record.fields.get(name) == kept_at(field, start, stage)
+  }
+
+  expect reported == stuck.first()
+}
+
+test "values that can't be coarsened hold up nothing else, in daily runs or a late one" (
+  seed: u64,
+) {
+  var rng = random.new(seed)
+  policy = random_policy(edit rng)
+  start = random_record(edit rng, policy)
+  refused = Map.of(policy.fields.keys(), name => (name, 1 + rng.below(3)))
+  schedules = Map.of(policy.fields.values(), field => (field.name, stage_by_day(field, start)))
+
+  var daily = copy start
+  for today in 0..=last_day {
+    expect_best_effort(
+      policy,
+      edit daily,
+      start,
+      today,
+      refused,
+      field => schedules[field.name][today],
+    )
+
+    var late = copy start
+    expect_best_effort(
+      policy,
+      edit late,
+      start,
+      today,
+      refused,
+      field => stage_after_late_run(field, start, today),
+    )
+  }
+}
+
 test "a plan for several records agrees with the model, and needs no values" (seed: u64) {
   var rng = random.new(seed)
   policy = random_policy(edit rng)
