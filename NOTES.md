@@ -10,18 +10,22 @@
   Calendar months would need a time zone, and have no clear meaning for a clock that's been paused.
 - **Does "only the town for a year" count from the event, or from the end of the first month?** From
   the event. Every limit names its own.
-- **Should a value that can't be coarsened hold up the record's other fields?** Today it does: `age`
-  fails and changes nothing, so another field can stay past its time until that value is mended or
-  due for removal. `plan_record` still lists all that's due.
+- **What should become of a value that can't be coarsened?** It stays in the last stage that it
+  reached, until it's mended or due for removal, and each run fails to say so. The other fields go on
+  time, even the source of a copy that's stuck, since keeping that too would only keep more detail.
+  The alternative is to remove the value at once, but then a passing fault in `coarsen` would
+  destroy data that should have been kept.
 
 ## Rules that must always hold
 1. A field never regains detail.
 2. A held field is never reduced.
-3. Nothing is reduced before its time, and nothing that's free of holds is kept past it.
+3. Nothing is reduced before its time, and nothing that's free of holds is kept past it, unless
+   `coarsen` fails on its own value. Even that doesn't put off its removal.
 4. Given the same events and holds, one late run produces the same record as many punctual ones, in
    every field that isn't held at that moment.
 5. Nothing becomes due before the reported next time.
-6. Under a policy that was accepted, a copy never keeps detail longer than its source.
+6. Under a policy that was accepted, a copy never keeps detail longer than its source, with the same
+   exception.
 
 ## Other rules that a user would notice
 - A limit expires at exactly its deadline. A restart at that same moment is too late.

@@ -36,7 +36,12 @@ fn main() {
     events: [Event { name: "delivered", at: now - days(40) }],
   }
 
-  plan = policy.age(edit order, now, coarsen)
+  plan = policy.age(edit order, now, coarsen) catch NoTown(_) {
+    // The other fields are up to date, so carry on and save the record. A plan lists what's stuck.
+    Log.line("can't coarsen a field of {order.id}")
+    policy.plan_record(order, now)
+  }
+
   Console.print(order.fields["address"].value)  // Ely
   if plan.next is some(next) { Console.print("look again in {(next - now) / days(1)} days") }  // 325
 }
@@ -48,14 +53,16 @@ events or holds change**. demo/main.stet adds a restarted clock, a hold and a de
 | Call | What it does |
 |-|-|
 | `Policy(events, holds, fields)` | Checks a policy, and fails with `InvalidPolicy`, which lists every problem. |
-| `policy.age(edit record, now, coarsen)` | Makes the reductions that are due, and returns them with the next time. If it fails, the record is unchanged. |
+| `policy.age(edit record, now, coarsen)` | Makes the reductions that are due, and returns them with the next time. If `coarsen` fails, that field stays in the last stage that it reached, and `age` passes the failure on once the other fields are done. |
 | `policy.plan(records, now)` | Returns what's due and the next time, and changes nothing. It never reads a value, so a `Record<()>` will do. |
 | `policy.plan_record(record, now)` | The same for one record, so that one bad record needn't stop the rest. |
 
 The last three fail with `InvalidRecord` if a record has a field, stage, event or hold that the policy
-doesn't know, or a hold that ends before it begins. If you make a plan's reductions yourself, do it
-in the transaction that read the records, or a hold could arrive in between. Coarsen through each
-stage in a reduction's `via`, and then to `to`. If `to` is none, remove the field.
+doesn't know, or a hold that ends before it begins. Such a record isn't changed.
+
+If you make a plan's reductions yourself, do it in the transaction that read the records, or a hold
+could arrive in between. Coarsen through each stage in a reduction's `via`, and then to `to`. If `to`
+is none, remove the field.
 
 ## Writing a policy
 - **Stages** go from the most detail to the least, and the field is removed when the last ends. A
@@ -77,22 +84,24 @@ stage in a reduction's `via`, and then to `to`. If `to` is none, remove the fiel
 - A run moves every other field just past the stages whose limits have expired, counting restarts
   and pauses to the microsecond. No stage ends until a limit has had its full length, and none
   survives a run once the record has had no events or holds for as long as a limit that's started.
+- The one exception is a field on whose own value `coarsen` fails. It stops just before that stage,
+  holds up no other field, and is still removed on time.
 - A plan lists exactly those reductions, each once for each record that needs it. If the records'
   ids differ, no field of a record is listed twice.
 - The value that `age` leaves in a field is what `coarsen` makes of the old one, given the field's
   name and each stage that it enters, in order.
-- `plan`, `plan_record` and `age` refuse just the records described above. `age` succeeds on any
-  other unless one of those calls of `coarsen` fails, and a failure changes nothing.
+- `plan`, `plan_record` and `age` refuse just the records described above, and change nothing in
+  them. On any other, `age` fails exactly when `coarsen` has stopped a field short.
 - Given the same events and holds, one late run leaves each field with the same stage and value as
-  any number of earlier runs followed by that one, unless the field is held at that moment. It
-  succeeds just when the last of those would. A held field catches up at the first run after its
-  release.
+  any number of earlier runs followed by that one, unless the field is held at that moment. That's
+  so even if runs fail, and it succeeds just when the last of those would. A held field catches up
+  at the first run after its release.
 - Given the same events and holds, nothing becomes due before the reported next time, and something
   does then.
 - A policy is accepted exactly when it follows the rule for derived fields above, and has none of
   the mistakes that NOTES.md lists. It then holds just the fields, events and holds that you gave.
 - Under an accepted policy, a run that takes a source past a stage leaves no field in a stage that's
-  declared to reveal it.
+  declared to reveal it, unless `coarsen` fails on that copy's own value, and then so does the run.
 - The four calls always end and never panic, as long as `coarsen` does the same and memory lasts.
 
 **Where the proofs stop.** The claims on `plan`, `plan_record` and `age` are checked for Text and Int
@@ -105,6 +114,7 @@ don't cover code of yours that makes a plan's reductions.
 ## What's only tested
 - The order of a plan's reductions, and that `age` keeps a record's fields in order.
 - That `coarsen` is called no more often than needed, and never for a field that's being removed.
+- That `age` passes on the first failure, if `coarsen` fails for several fields.
 - That runs which don't yet know of later events and holds agree with a day-by-day model.
 - Which problems a refusal names, that a policy's refusal lists them all, and their wording.
 - That `days` gives 24 hours for each day.

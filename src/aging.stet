@@ -7,8 +7,10 @@ import ./records { Kept }
 //
 // `coarsen(field, stage, value)` returns the value for `stage`, given the value for the stage just
 // before it. A late run calls it for each stage in turn, as punctual runs would have, so rounding
-// twice gives the same answer either way. It isn't called for a field that's being removed. If it
-// fails, the record is left as it was.
+// twice gives the same answer either way. It isn't called for a field that's being removed.
+//
+// If `coarsen` fails, that field stays in the last stage that it reached, and the others are still
+// brought up to date. The first such failure is then passed on, so save the record either way.
 pub fn Policy.age<Value: Owned + Copy, E>(
   self,
   edit record: Record<Value>,
@@ -20,15 +22,19 @@ pub fn Policy.age<Value: Owned + Copy, E>(
 
   claim never panics
   claim terminates
-  claim if fails { identical(record, before) }
+  claim if @fits(before) { @fits(record) } else { identical(record, before) }
   claim identical(record, Record { ..before, fields: record.fields })
-  claim if succeeds {
-    @fits(record) and identical(result, @plan_record(before, now))
-  }
+  claim if succeeds { identical(result, @plan_record(before, now)) }
 
-  claim if succeeds {
+  claim if @fits(before) {
     every _, field in @fields {
-      record.stage_of(field) == field.stage_due(before.stage_of(field), history, now)
+      goes_toward(
+        field,
+        before,
+        record,
+        field.stage_due(before.stage_of(field), history, now),
+        coarsen,
+      )
     }
   }
 
@@ -38,64 +44,77 @@ pub fn Policy.age<Value: Owned + Copy, E>(
   }
 
   // A field that's kept has been through `coarsen` once for each stage that it entered, in order.
-  claim if succeeds {
-    every name, field in @fields {
-      if record.fields.get(name) is some(kept) {
-        identical(value_at(field, before, record.stage_of(field), coarsen), some(kept.value))
-      }
+  claim every name, field in @fields {
+    if record.fields.get(name) is some(kept) {
+      identical(value_at(field, before, record.stage_of(field), coarsen), some(kept.value))
     }
   }
 
-  // It fails only for a record that doesn't fit, or because one of those calls does.
+  // It fails only for a record that doesn't fit, or because a field fell short.
   claim (fails InvalidRecord) == not @fits(before)
   claim succeeds
     == (@fits(before) and every _, field in @fields {
-      can_reach(field, before, field.stage_due(before.stage_of(field), history, now), coarsen)
+      record.stage_of(field) == field.stage_due(before.stage_of(field), history, now)
     })
 
   plan = @plan_record(record, now)
-  if plan.reductions.is_empty() { return plan }
-
-  var fields = record.fields
+  var failure: E? = none
   for index, reduction in plan.reductions {
-    invariant every name: Text {
+    invariant identical(record, Record { ..before, fields: record.fields })
+    invariant every name, kept in record.fields { @has_stage(name, kept.stage) }
+    invariant every name, field in @fields {
       if any i in 0..index { plan.reductions[i].field == name } {
-        any i in 0..index {
-          plan.reductions[i].field == name and fields.get(name)?.stage == plan.reductions[i].to
-        }
+        goes_toward(
+          field,
+          before,
+          record,
+          field.stage_due(before.stage_of(field), history, now),
+          coarsen,
+        )
       } else {
-        identical(fields.get(name), record.fields.get(name))
+        identical(record.fields.get(name), before.fields.get(name))
       }
     }
 
     invariant every name, field in @fields {
-      if fields.get(name) is some(kept) {
-        identical(value_at(field, record, field.position(kept.stage), coarsen), some(kept.value))
+      if record.fields.get(name) is some(kept) {
+        identical(value_at(field, before, field.position(kept.stage), coarsen), some(kept.value))
       }
+    }
+
+    invariant (failure is none) == every i in 0..index {
+      record.fields.get(plan.reductions[i].field)?.stage == plan.reductions[i].to
     }
 
     if reduction.to is some(to) {
       spec field = @fields[reduction.field]
-      spec from = record.stage_of(field)
-      prove identical(fields.get(reduction.field), record.fields.get(reduction.field))
-      var value = fields[reduction.field].value
+      spec from = before.stage_of(field)
+      prove identical(record.fields.get(reduction.field), before.fields.get(reduction.field))
+      var kept = record.fields[reduction.field]
       stages = reduction.via + [to]
       prove from + stages.size == field.position(to) and field.position(to) < field.stages.size
       prove every i in 0..stages.size { stages[i] == field.stages[from + 1 + i].name }
+      spec was = failure
       for done, stage in stages {
-        invariant identical(value_at(field, record, from + done, coarsen), some(value))
+        invariant kept.stage == field.stages[from + done].name
+        invariant identical(value_at(field, before, from + done, coarsen), some(kept.value))
+        invariant (failure is none) == (was is none)
 
-        proof failure_is_final(field, record, from + done + 1, field.position(to), coarsen)
-        value = coarsen(reduction.field, stage, value)
+        value = coarsen(reduction.field, stage, kept.value) catch e {
+          if failure is none { failure = e }
+          break
+        }
+
+        kept = Kept { stage, value }
       }
 
-      fields[reduction.field] = Kept { stage: to, value }
+      record.fields[reduction.field] = kept
     } else {
-      fields.retain((name, _) => name != reduction.field)
+      record.fields.retain((name, _) => name != reduction.field)
     }
   }
 
-  record.fields = fields
+  if take failure is some(e) { fail e }
   plan
 }
 
@@ -117,14 +136,20 @@ internal spec fn value_at<Value: Owned + Copy, E>(
   coarsen(field.name, stage.name, previous) catch _ { return none }
 }
 
-// Whether `coarsen` succeeds on each call that takes a field to a stage. Removal needs no calls.
-internal spec fn can_reach<Value: Owned + Copy, E>(
+// Whether a field has gone from its stage in `before` to the one at `to`, or else as near to it as
+// `coarsen` allows. Removal needs no calls, so nothing stops it.
+internal spec fn goes_toward<Value: Owned + Copy, E>(
   field: Field,
-  record: Record<Value>,
+  before: Record<Value>,
+  after: Record<Value>,
   to: Int,
   coarsen: fn(Str, Str, Value) -> Value fails E,
 ) -> Bool {
-  to == field.stages.size or value_at(field, record, to, coarsen) is not none
+  reached = after.stage_of(field)
+  reached == to
+    or (before.stage_of(field) <= reached < to
+      and to < field.stages.size
+      and is_stuck(field, after, coarsen))
 }
 
 // Whether `coarsen` fails on the value that a field has now, for the stage that comes next.
@@ -137,20 +162,4 @@ internal spec fn is_stuck<Value: Owned + Copy, E>(
   stage = field.stages.get(record.stage_of(field) + 1) else return false
   _ = coarsen(field.name, stage.name, kept.value) catch _ { return true }
   false
-}
-
-proof fn failure_is_final<Value: Owned + Copy, E>(
-  field: Field,
-  record: Record<Value>,
-  stage: Int,
-  later: Int,
-  coarsen: fn(Str, Str, Value) -> Value fails E,
-) {
-  require stage <= later
-  decreases later - stage
-  claim if value_at(field, record, stage, coarsen) is none {
-    value_at(field, record, later, coarsen) is none
-  }
-
-  if stage < later { failure_is_final(field, record, stage, later - 1, coarsen) }
 }

@@ -53,12 +53,17 @@ test "a late run leaves a held field alone, and catches up after the hold" {
   expect late == punctual
 }
 
-test "a value that can't be coarsened changes nothing, and can still be removed" {
+test "a value that can't be coarsened goes as far as it can, and can still be removed" {
   var record = order("a", 0)
   record.fields["address"].value = "Ely, England"
-  before = record
   expect shop().age(edit record, day(400), coarsen) fails Malformed {}
-  expect record == before
+  expect contents(record) == ["address (town): England"]
+
+  // A plan then says what's left to do, and when the field will go in any case.
+  expect shop().plan_record(record, day(400)) == Plan {
+    reductions: [Reduction { record: "a", field: "address", from: "town", to: "country" }],
+    next: day(730),
+  }
 
   record.events.push(event("erasure", 400))
   _ = shop().age(edit record, day(400), coarsen)

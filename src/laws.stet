@@ -122,6 +122,17 @@ pub fn nothing_lingers(
     time_passes_while_free(history.holds, field.paused_by, quiet_since, quiet_since, now)
   }
 
+  prove every _, field in policy.fields {
+    every index, stage in field.stages {
+      every limit in stage.limits {
+        if now - quiet_since >= limit.keep
+            and record.events.any(event => event.name == limit.after) {
+          field.stage_due(record.stage_of(field), history, now) > index
+        }
+      }
+    }
+  }
+
   _ = policy.age(edit record, now, coarsen)
 }
 
@@ -159,7 +170,7 @@ pub fn late_run_catches_up(
     invariant every _, field in policy.fields { is_on_the_way(field, late, punctual, coarsen) }
 
     spec before = punctual
-    _ = policy.age(edit punctual, run, coarsen) catch _ { continue }
+    _ = policy.age(edit punctual, run, coarsen) catch _ {}
     prove every _, field in policy.fields { is_on_the_way(field, late, punctual, coarsen) } by {
       same_from_there(field, late, before, punctual.stage_of(field), coarsen)
     }
@@ -173,23 +184,23 @@ pub fn late_run_catches_up(
         == field.stage_due(late.stage_of(field), history, now)
   }
 
-  prove every _, field in policy.fields {
-    to = field.stage_due(punctual.stage_of(field), history, now)
-    to == field.stages.size
-      or value_at(field, punctual, to, coarsen) == value_at(field, late, to, coarsen)
-  } by {
-    same_from_there(
-      field,
-      late,
-      punctual,
-      field.stage_due(punctual.stage_of(field), history, now),
-      coarsen,
-    )
-  }
-
+  spec start = late
+  spec midway = punctual
   var succeeded = Succeeded { punctual: true, late: true }
   _ = policy.age(edit punctual, now, coarsen) catch _ { succeeded.punctual = false }
   _ = policy.age(edit late, now, coarsen) catch _ { succeeded.late = false }
+  prove every _, field in policy.fields { is_on_the_way(field, start, punctual, coarsen) } by {
+    same_from_there(field, start, midway, punctual.stage_of(field), coarsen)
+  }
+
+  // So if `coarsen` stops one of them short, it stops the other there too.
+  prove every _, field in policy.fields {
+    is_under_hold(field, start, now) or punctual.stage_of(field) == late.stage_of(field)
+  } by {
+    stuck_for_good(field, start, punctual, late.stage_of(field), coarsen)
+    stuck_for_good(field, start, late, punctual.stage_of(field), coarsen)
+  }
+
   succeeded
 }
 
@@ -226,7 +237,8 @@ pub fn next_time_is_exact(
   }
 }
 
-// A run that takes detail from a field also takes it from every field that reveals that detail.
+// A run that takes detail from a field also takes it from every field that reveals that detail,
+// unless `coarsen` fails on that copy's own value, and then the run says so.
 pub fn no_copy_outlives_its_source(
   policy: Policy,
   edit record: Record<Text>,
@@ -238,6 +250,7 @@ pub fn no_copy_outlives_its_source(
       every source in stage.reveals {
         if has_detail(policy, old record, source) and not has_detail(policy, record, source) {
           record.stage_of(derived) > index
+            or (fails and index < derived.stages.size - 1 and is_stuck(derived, record, coarsen))
         }
       }
     }
@@ -286,4 +299,22 @@ proof fn same_from_there(
   }
 
   if to > aged.stage_of(field) { same_from_there(field, start, aged, to - 1, coarsen) }
+}
+
+// No run can take a field beyond the stage where another got stuck.
+proof fn stuck_for_good(
+  field: Field,
+  start: Record<Text>,
+  aged: Record<Text>,
+  to: Int,
+  coarsen: fn(Str, Str, Text) -> Text fails Failed,
+) {
+  require start.stage_of(field) <= aged.stage_of(field)
+  require is_on_the_way(field, start, aged, coarsen)
+  decreases to
+  claim if is_stuck(field, aged, coarsen) and to > aged.stage_of(field) {
+    value_at(field, start, to, coarsen) is none
+  }
+
+  if to > aged.stage_of(field) { stuck_for_good(field, start, aged, to - 1, coarsen) }
 }
