@@ -55,3 +55,9 @@ test "a limit is shown in days only if it's a whole number of them" {
   expect "{Limit { keep: 48h, after: "login" }}" == "2 days after login"
   expect "{Limit { keep: 25h, after: "login" }}" == "90000s after login"
 }
+
+test "a long history is handled quickly, even if each restart is only in time because of a pause" {
+  complaints = List.filled_by(200_000, number => event("complaint", number * 4))
+  disputes = List.filled_by(200_000, number => hold("dispute", number * 4, number * 4 + 2))
+  expect expiry([event("delivered", 0)] + complaints, disputes, keep: 72h) == day(199_999 * 4 + 5)
+}
