@@ -1,0 +1,66 @@
+// Gives the package inputs that are large in each way that they can be. Any work that grows with
+// the square of their size takes longer than a test is allowed.
+import ageout { Event, Field, Hold, Kept, Limit, Plan, Policy, Record, Stage }
+
+const many = 200_000
+
+fn hour(number: Int) -> Moment { Moment.epoch() + 1h * number }
+
+// Exact until three hours after the last login, and rough until nine hours after it.
+fn field(name: Str) -> Field {
+  limit = Limit { keep: 3h, after: "login", restarted_by: ["login"] }
+  Field {
+    name,
+    stages: [
+      Stage { name: "exact", limits: [limit] },
+      Stage { name: "rough", limits: [Limit { ..limit, keep: 9h }] },
+    ],
+    held_by: ["lawsuit"],
+    paused_by: ["dispute"],
+  }
+}
+
+fn policy_of(names: [Text]) -> Policy {
+  Policy(["login"], ["lawsuit", "dispute"], names.map(name => field(name)))
+}
+
+fn record_of(id: Str, names: [Text]) -> Record<Int> {
+  Record {
+    id,
+    fields: Map.of(names, name => (name, Kept { stage: "exact", value: 0 })),
+    events: [Event { name: "login", at: hour(0) }],
+  }
+}
+
+test "many events and holds, whether the holds are apart, touch, overlap or nest" {
+  length = each(2h, 4h - 1us, 4h, 1h * many)
+  last_login = hour(4 * (many - 1))
+  var record = record_of("r", ["place"])
+  for number in reverse 0..many {
+    from = hour(4 * number)
+    record.events.push(Event { name: "login", at: from })
+    record.holds.push(Hold { kind: "dispute", from, until: from + length })
+    record.holds.push(Hold { kind: "lawsuit", from, until: from + 1h })
+  }
+
+  if each(false, true) {
+    record.holds.push(Hold { kind: "dispute", from: hour(0), until: last_login })
+  }
+
+  expect policy_of(["place"]).age(edit record, last_login, (_, _, value) => value)
+    == Plan { reductions: [], next: last_login + length + 3h }
+}
+
+test "many fields, whether they're kept, coarsened or removed" {
+  (now, reduced, left) = each((2, 0, many), (3, many, many), (9, many, 0))
+  names = List.filled_by(many, number => "field {number}")
+  var record = record_of("r", names)
+  plan = policy_of(names).age(edit record, hour(now), (_, _, value) => value)
+  expect plan.reductions.size == reduced
+  expect record.fields.size == left
+}
+
+test "many records" {
+  records = List.filled_by(many, number => record_of("record {number}", ["place"]))
+  expect policy_of(["place"]).plan(records, hour(3)).reductions.size == many
+}
