@@ -45,9 +45,7 @@ internal fn after_free_time(
   for index, hold in holds {
     invariant from <= reached and left > 0s
     invariant free_time(holds, kinds, from, reached) == length.micros() - left.micros()
-    invariant every i in 0..index {
-      if kinds.has(holds[i].kind) { is_reached(holds[i].until, reached) }
-    }
+    invariant are_over(holds, kinds, index, reached)
 
     if hold.from - reached >= left { break }
     if not kinds.has(hold.kind) { continue }
@@ -69,6 +67,46 @@ internal fn after_free_time(
   Moment.checked_from_micros(reached.micros() + left.micros())
 }
 
+// Returns how much of the time in from..to is free.
+//
+// It skips the first `done` holds, which are over by `from`, and adds to `done` those that are over
+// by `to`. So measuring one stretch after another takes a single pass through the holds.
+internal fn free_time_between(
+  holds: [Hold],
+  kinds: [Text],
+  from: Moment,
+  to: Moment,
+  edit done: Size,
+) -> Duration {
+  proved require is_in_order(holds) and from <= to and are_over(holds, kinds, done, from)
+  claim result.micros() == free_time(holds, kinds, from, to)
+  claim are_over(holds, kinds, done, to)
+
+  var reached = from, free = 0s
+  while holds.get(done) is some(hold) and hold.from < to {
+    invariant from <= reached <= to and are_over(holds, kinds, done, reached)
+    invariant free.micros() == free_time(holds, kinds, from, reached)
+
+    if kinds.has(hold.kind) {
+      if hold.from > reached {
+        proof time_passes_while_free(holds, kinds, from, reached, hold.from)
+        free += hold.from - reached
+        reached = hold.from
+        prove free.micros() == free_time(holds, kinds, from, reached)
+      }
+
+      until = hold.until else return free
+      if until > to { return free }
+      reached = max(reached, until)
+    }
+
+    done += 1
+  }
+
+  proof time_passes_while_free(holds, kinds, from, reached, to)
+  free + (to - reached)
+}
+
 // The claims are written in these terms.
 
 internal spec fn is_in_order(holds: [Hold]) -> Bool {
@@ -85,6 +123,13 @@ internal spec fn is_reached(deadline: Moment?, at: Moment) -> Bool {
 internal spec fn is_held(holds: [Hold], kinds: [Text], at: Moment) -> Bool {
   any hold in holds {
     kinds.has(hold.kind) and hold.from <= at and not is_reached(hold.until, at)
+  }
+}
+
+// Whether the first `count` holds have all been released by `at`, apart from those of other kinds.
+internal spec fn are_over(holds: [Hold], kinds: [Text], count: Int, at: Moment) -> Bool {
+  count <= holds.size and every i in 0..count {
+    if kinds.has(holds[i].kind) { is_reached(holds[i].until, at) }
   }
 }
 

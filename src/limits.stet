@@ -1,6 +1,8 @@
 // A limit on how long detail is kept, and the clock that measures it.
 import ./history { History }
-import ./holds { after_free_time, free_time, is_reached, no_less_free_time }
+import ./holds {
+  after_free_time, are_over, free_time, free_time_between, is_reached, no_less_free_time,
+}
 
 // The limit's clock starts at the first event that's named `after`, and the limit expires once the
 // clock has run for `keep`. Until then, each event in `restarted_by` sets the clock back to zero.
@@ -25,8 +27,9 @@ internal fn Limit.expiry(self, history: History, paused_by: [Text]) -> Moment? {
   }
 
   start = try history.events.first_where(event => event.name == @after)
-  var zero = start.at
+  var zero = start.at, holds_done: Size = 0
   for event in history.events {
+    invariant are_over(history.holds, paused_by, holds_done, zero)
     invariant every from: Moment {
       every to: Moment {
         if @is_used_up(history, paused_by, from, to) { zero <= from }
@@ -34,13 +37,8 @@ internal fn Limit.expiry(self, history: History, paused_by: [Text]) -> Moment? {
     }
 
     if event.at <= zero or not @restarted_by.has(event.name) { continue }
-
-    // Holds only make a limit last longer, so a quick restart needn't look through them.
-    if event.at - zero >= @keep
-        and after_free_time(history.holds, paused_by, zero, @keep) is some(end)
-        and end <= event.at {
-      break
-    }
+    elapsed = free_time_between(history.holds, paused_by, zero, event.at, edit holds_done)
+    if elapsed >= @keep { break }
 
     proof none_is_quicker(self, history, paused_by, zero)
     zero = event.at
