@@ -27,15 +27,7 @@ pub fn Policy.age<Value: Owned + Copy, E>(
   claim if succeeds { identical(result, @plan_record(before, now)) }
 
   claim if @fits(before) {
-    every _, field in @fields {
-      goes_toward(
-        field,
-        before,
-        record,
-        field.stage_due(before.stage_of(field), history, now),
-        coarsen,
-      )
-    }
+    every _, field in @fields { is_caught_up(field, before, record, now, coarsen) }
   }
 
   claim every name, field in @fields {
@@ -58,19 +50,29 @@ pub fn Policy.age<Value: Owned + Copy, E>(
     })
 
   plan = @plan_record(record, now)
+
+  // Removing the fields one by one would go through all the others each time.
+  var removed = Set<Text>()
+  for index, reduction in plan.reductions {
+    invariant every name: Text {
+      removed.has(name) == any i in 0..index {
+        plan.reductions[i].field == name and plan.reductions[i].to is none
+      }
+    }
+
+    if reduction.to is none { removed.add(reduction.field) }
+  }
+
+  if not removed.is_empty() { record.fields.retain((name, _) => not removed.has(name)) }
+
   var failure: E? = none
   for index, reduction in plan.reductions {
     invariant identical(record, Record { ..before, fields: record.fields })
     invariant every name, kept in record.fields { @has_stage(name, kept.stage) }
+    invariant every name in removed { not record.fields.has(name) }
     invariant every name, field in @fields {
-      if any i in 0..index { plan.reductions[i].field == name } {
-        goes_toward(
-          field,
-          before,
-          record,
-          field.stage_due(before.stage_of(field), history, now),
-          coarsen,
-        )
+      if removed.has(name) or any i in 0..index { plan.reductions[i].field == name } {
+        is_caught_up(field, before, record, now, coarsen)
       } else {
         identical(record.fields.get(name), before.fields.get(name))
       }
@@ -86,32 +88,29 @@ pub fn Policy.age<Value: Owned + Copy, E>(
       record.fields.get(plan.reductions[i].field)?.stage == plan.reductions[i].to
     }
 
-    if reduction.to is some(to) {
-      spec field = @fields[reduction.field]
-      spec from = before.stage_of(field)
-      prove identical(record.fields.get(reduction.field), before.fields.get(reduction.field))
-      var kept = record.fields[reduction.field]
-      stages = reduction.via + [to]
-      prove from + stages.size == field.position(to) and field.position(to) < field.stages.size
-      prove every i in 0..stages.size { stages[i] == field.stages[from + 1 + i].name }
-      spec was = failure
-      for done, stage in stages {
-        invariant kept.stage == field.stages[from + done].name
-        invariant identical(value_at(field, before, from + done, coarsen), some(kept.value))
-        invariant (failure is none) == (was is none)
+    to = reduction.to else continue
+    spec field = @fields[reduction.field]
+    spec from = before.stage_of(field)
+    prove identical(record.fields.get(reduction.field), before.fields.get(reduction.field))
+    var kept = record.fields[reduction.field]
+    stages = reduction.via + [to]
+    prove from + stages.size == field.position(to) and field.position(to) < field.stages.size
+    prove every i in 0..stages.size { stages[i] == field.stages[from + 1 + i].name }
+    spec had_failed = failure is not none
+    for done, stage in stages {
+      invariant kept.stage == field.stages[from + done].name
+      invariant identical(value_at(field, before, from + done, coarsen), some(kept.value))
+      invariant (failure is not none) == had_failed
 
-        value = coarsen(reduction.field, stage, kept.value) catch e {
-          if failure is none { failure = e }
-          break
-        }
-
-        kept = Kept { stage, value }
+      value = coarsen(reduction.field, stage, kept.value) catch e {
+        if failure is none { failure = e }
+        break
       }
 
-      record.fields[reduction.field] = kept
-    } else {
-      record.fields.retain((name, _) => name != reduction.field)
+      kept = Kept { stage, value }
     }
+
+    record.fields[reduction.field] = kept
   }
 
   if take failure is some(e) { fail e }
@@ -136,15 +135,16 @@ internal spec fn value_at<Value: Owned + Copy, E>(
   coarsen(field.name, stage.name, previous) catch _ { return none }
 }
 
-// Whether a field has gone from its stage in `before` to the one at `to`, or else as near to it as
-// `coarsen` allows. Removal needs no calls, so nothing stops it.
-internal spec fn goes_toward<Value: Owned + Copy, E>(
+// Whether a field has gone from its stage in `before` to the one that's due, or else as near to it
+// as `coarsen` allows. Removal needs no calls, so nothing stops it.
+internal spec fn is_caught_up<Value: Owned + Copy, E>(
   field: Field,
   before: Record<Value>,
   after: Record<Value>,
-  to: Int,
+  now: Moment,
   coarsen: fn(Str, Str, Value) -> Value fails E,
 ) -> Bool {
+  to = field.stage_due(before.stage_of(field), before.history(), now)
   reached = after.stage_of(field)
   reached == to
     or (before.stage_of(field) <= reached < to
