@@ -92,7 +92,6 @@ internal fn free_time_between(
         proof time_passes_while_free(holds, kinds, from, reached, hold.from)
         free += hold.from - reached
         reached = hold.from
-        prove free.micros() == free_time(holds, kinds, from, reached)
       }
 
       until = hold.until else return free

@@ -217,6 +217,7 @@ pub fn next_time_is_exact(
 
   next = policy.age(edit record, now, coarsen).next
 
+  // A run leaves the history alone.
   prove identical(record.history(), (old record).history())
 
   // The fields are now in the stages for which `next` was worked out.

@@ -29,6 +29,7 @@ internal fn Limit.expiry(self, history: History, paused_by: [Text]) -> Moment? {
   start = try history.events.first_where(event => event.name == @after)
   var zero = start.at, holds_done: Size = 0
   for event in history.events {
+    // Holds that ended before the clock was last at zero needn't be looked at again.
     invariant are_over(history.holds, paused_by, holds_done, zero)
     invariant every from: Moment {
       every to: Moment {
