@@ -11,10 +11,16 @@
 - **Does "only the town for a year" count from the event, or from the end of the first month?** From
   the event. Every limit names its own.
 - **What should become of a value that can't be coarsened?** It stays in the last stage that it
-  reached, until it's mended or due for removal, and each run fails to say so. The other fields go on
-  time, even the source of a copy that's stuck, since keeping that too would only keep more detail.
+  reached, until it's mended or due for removal, and each run reports a failure. The other fields go
+  on time, even the source of a copy that's stuck, since keeping that would only keep more detail.
   The alternative is to remove the value at once, but then a passing fault in `coarsen` would
   destroy data that should have been kept.
+- **Should `plan` refuse records that share an id?** It doesn't, and only copies ids into reductions
+  and failures. So if one of two such records is held, a caller that goes by id could apply the
+  other's reduction to it. Refusing would stop that, but also callers that use ids as labels.
+- **Should a name that the policy doesn't know stop a whole record from ageing?** It does, and each
+  run reports it, since the name may be a misspelled hold or restart. But then dropping a field
+  or an event from a policy keeps all of an old record's fields until that record is mended.
 
 ## Rules that must always hold
 1. A field never regains detail.
@@ -40,10 +46,9 @@
   its copies, so record an event that both have a limit on.
 - A kind of hold that's in both of a field's lists pauses its clocks.
 - A deadline beyond the last Moment never comes.
-- `plan` doesn't check that records' ids differ. It only copies them into reductions and failures.
 - A policy is also refused for a repeated field or stage, a field with no stages, a negative limit,
   an undeclared event or hold, a declared hold that no field names, or a limit that a later stage's
   always comes before.
 - If two fields share a name, only the last is checked as a copy or a source.
 - The check on copies assumes that events can come in any order, and matches limits one to one. So it
-  may refuse a copy that's safe in practice. Giving the copy its source's limits too mends that.
+  may refuse a copy that's safe in practice. Giving the copy the limit that's named mends that.

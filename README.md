@@ -62,7 +62,7 @@ doesn't know, or a hold that ends before it begins. Such a record isn't changed.
 
 If you make a plan's reductions yourself, do it in the transaction that read the records, or a hold
 could arrive in between. Coarsen through each stage in a reduction's `via`, and then to `to`. If `to`
-is none, remove the field.
+is none, remove the field. A reduction names its record only by id, so give each record its own.
 
 ## Writing a policy
 - **Stages** go from the most detail to the least, and the field is removed when the last ends. A
@@ -80,12 +80,13 @@ is none, remove the field.
 
 ## What's proved
 - A field never goes back to an earlier stage, and a removed one never returns.
-- A held field is left exactly as it was, and no plan asks for it to be reduced.
+- A held field is left exactly as it was. No plan asks for it to be reduced, as long as the records'
+  ids differ.
 - A run moves every other field just past the stages whose limits have expired, counting restarts
   and pauses to the microsecond. No stage ends until a limit has had its full length, and none
   survives a run once the record has had no events or holds for as long as a limit that's started.
-- The one exception is a field on whose own value `coarsen` fails. It stops just before that stage,
-  holds up no other field, and is still removed on time.
+- The exceptions are a record that's refused, and a field on whose own value `coarsen` fails. That
+  field stops just before the stage that failed, holds up no other, and is still removed on time.
 - A plan lists exactly those reductions, each once for each record that needs it. If the records'
   ids differ, no field of a record is listed twice.
 - The value that `age` leaves in a field is what `coarsen` makes of the old one, given the field's
@@ -117,6 +118,7 @@ don't cover code of yours that makes a plan's reductions.
 - That `age` passes on the first failure, if `coarsen` fails for several fields.
 - That runs which don't yet know of later events and holds agree with a day-by-day model.
 - Which problems a refusal names, that a policy's refusal lists them all, and their wording.
+- That the work doesn't grow with the square of a history's length, or of the fields or records.
 - That `days` gives 24 hours for each day.
 
 Nothing checks that your `coarsen` really drops detail, or that `reveals` lists every copy.
