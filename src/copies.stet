@@ -97,6 +97,17 @@ fn hold_problems(derived: Field, origin: Field) -> List<PolicyProblem> {
 
 // The claims are written in these terms.
 
+// Whether a limit that ends a source's stage has expired, whatever holds are in force.
+internal spec fn is_time_up(
+  fields: Map<Text, Field>,
+  source: Source,
+  history: History,
+  at: Moment,
+) -> Bool {
+  fields.get(source.field) is some(origin)
+    and origin.is_past(origin.position(source.stage), history, at)
+}
+
 internal spec fn follows_its_sources(fields: Map<Text, Field>, derived: Field) -> Bool {
   every index, stage in derived.stages {
     every source in stage.reveals { follows(fields, derived, index, source) }

@@ -7,6 +7,7 @@
 // Each law takes `coarsen` as a parameter, so that it's proved for any function without effects.
 //
 // A stage is given by its position, so a higher one has less detail, and the highest is removal.
+import ./copies { is_time_up }
 import ./fields { Field, Source }
 import ./holds { is_reached, time_passes_while_free }
 import ./policy { Plan, Policy, is_due_again, is_stuck, value_at }
@@ -236,6 +237,29 @@ pub fn next_time_is_exact(
   } else {
     due.is_empty()
   }
+}
+
+// Once the time is up for a source's stage, no run leaves an unheld field in a stage that reveals
+// it, or in one before that, whatever `coarsen` does.
+pub fn no_copy_outlasts_its_sources_time(
+  policy: Policy,
+  edit record: Record<Text>,
+  now: Moment,
+  coarsen: fn(Str, Str, Text) -> Text fails Failed,
+) {
+  claim if policy.fits(old record) {
+    every _, derived in policy.fields {
+      every index, stage in derived.stages {
+        every source in stage.reveals {
+          if is_time_up(policy.fields, source, (old record).history(), now) {
+            record.stage_of(derived) > index or is_under_hold(derived, old record, now)
+          }
+        }
+      }
+    }
+  }
+
+  _ = policy.age(edit record, now, coarsen)
 }
 
 // A run that takes detail from a field also takes it from every field that reveals that detail,

@@ -69,6 +69,15 @@ fn stage_after_late_run(field: Field, record: Record<Text>, today: Int) -> Int {
   stage_by_day(field, record)[today]
 }
 
+// Whether a limit that ends the source's stage has expired, whether or not the source is held.
+fn is_time_up(policy: Policy, source: Source, record: Record<Text>, today: Int) -> Bool {
+  origin = policy.fields[source.field]
+  from = source.stage.to_int() else panic("not a position")
+  origin.stages[from..].any(stage => {
+    stage.limits.any(limit => expired_by_day(limit, origin, record)[today])
+  })
+}
+
 // A value records the arguments of every call that it's been through.
 fn coarsen(field: Str, stage: Str, value: Text) -> Text { "{value} {field}:{stage}" }
 
@@ -235,7 +244,7 @@ data Refused { field: Text }
 
 // Runs `age` with a `coarsen` that can't make the given stage of each field. Checks that every
 // field ends in the stage that's due, or as near to it as it can get, and that the first to fall
-// short is reported.
+// short is reported. One that falls short goes if it would give away a source whose time is up.
 fn expect_best_effort(
   policy: Policy,
   edit record: Record<Text>,
@@ -244,6 +253,7 @@ fn expect_best_effort(
   refused: Map<Text, Int>,
   stage_due: fn(Field) -> Int,
 ) {
+  present = record.fields.keys()
   var reported: Text? = none
   _ = policy.age(edit record, day(today), (field, stage, value) => {
     if stage == "{refused[field]}" { fail Refused { field } }
@@ -256,9 +266,16 @@ fn expect_best_effort(
   for name, _ in start.fields {
     field = policy.fields[name]
     var stage = stage_due(field)
+    if not present.has(name) { stage = field.stages.size }
     if first_stage(field, start) < refused[name] <= stage < field.stages.size {
       stage = refused[name] - 1
-      if not is_held(field, start, today) { stuck.push(name) }
+      if not is_held(field, start, today) {
+        stuck.push(name)
+        revealed = field.stages[stage..].flat_map(each => each.reveals)
+        if revealed.any(source => is_time_up(policy, source, start, today)) {
+          stage = field.stages.size
+        }
+      }
     }
 
     expect record.fields.get(name) == kept_at(field, start, stage)
@@ -271,7 +288,7 @@ test "values that can't be coarsened hold up nothing else, in daily runs or a la
   seed: u64,
 ) {
   var rng = random.new(seed)
-  policy = random_policy(edit rng)
+  policy = random_policy_with_copies(edit rng)
   start = random_record(edit rng, policy)
   refused = Map.of(policy.fields.keys(), name => (name, 1 + rng.below(3)))
   schedules = Map.of(policy.fields.values(), field => (field.name, stage_by_day(field, start)))
@@ -334,7 +351,7 @@ test "the next times are just the days on which the model changes" (seed: u64) {
 
 // Starts from the source's own schedule and changes one thing, so that it's near the line.
 fn random_copy(edit rng: random.Rng, source: Field) -> Field {
-  var derived = Field { ..source, name: "copy" }
+  var derived = Field { ..source, name: "copy of {source.name}" }
   edit stage = derived.stages[rng.below(derived.stages.size)]
   stage.reveals = [Source { field: source.name, stage: "{rng.below(source.stages.size)}" }]
   match rng.below(5) {
@@ -346,6 +363,18 @@ fn random_copy(edit rng: random.Rng, source: Field) -> Field {
   }
 
   derived
+}
+
+// Adds three copies to a random policy. Each may be of an earlier one.
+fn random_policy_with_copies(edit rng: random.Rng) -> Policy {
+  plain = random_policy(edit rng)
+  var fields: List<Field> = [plain.fields["p"], plain.fields["q"]]
+  loop {
+    derived = random_copy(edit rng, fields[rng.below(fields.size)])
+    policy = policy_of(fields + [derived]) else continue
+    fields.push(derived)
+    if fields.size == 5 { return policy }
+  }
 }
 
 test "in the model, an accepted copy never outlives its source" {
