@@ -11,10 +11,8 @@
 - **Does "only the town for a year" count from the event, or from the end of the first month?** From
   the event. Every limit names its own.
 - **What should become of a value that can't be coarsened?** It stays in the last stage that it
-  reached, until it's mended or due for removal, and each run reports a failure. The other fields go
-  on time, even the source of a copy that's stuck, since keeping that would only keep more detail.
-  The alternative is to remove the value at once, but then a passing fault in `coarsen` would
-  destroy data that should have been kept.
+  reached, until it's mended or due for removal, and each run reports a failure. The exception is a
+  stuck copy, under rule 6. The other fields go on time, and a source never waits for its copy.
 - **Should `plan` refuse records that share an id?** It doesn't, and only copies ids into reductions
   and failures. So if one of two such records is held, a caller that goes by id could apply the
   other's reduction to it. Refusing would stop that, but also callers that use ids as labels.
@@ -25,13 +23,15 @@
 ## Rules that must always hold
 1. A field never regains detail.
 2. A held field is never reduced.
-3. Nothing is reduced before its time, and nothing that's free of holds is kept past it, unless
-   `coarsen` fails on its own value. Even that doesn't put off its removal.
+3. Nothing is reduced before its time, except a stuck copy under rule 6. Nothing that's free of holds
+   is kept past its time, unless `coarsen` fails on its own value. Even that doesn't put off its
+   removal.
 4. Given the same events and holds, one late run produces the same record as many punctual ones, in
-   every field that isn't held at that moment.
+   every field that isn't held at that moment, even when runs fail.
 5. Nothing becomes due before the reported next time.
-6. Under a policy that was accepted, a copy never keeps detail longer than its source, with the same
-   exception.
+6. A copy never keeps detail past its source's time. Once the time is up for a source's stage, no
+   run on a valid record leaves an unheld field in a stage that reveals it, whatever `coarsen` does.
+   A copy that's stuck in that stage, or before it, is removed.
 
 ## Other rules that a user would notice
 - A limit expires at exactly its deadline. A restart at that same moment is too late.

@@ -53,7 +53,7 @@ events or holds change**. demo/main.stet adds a restarted clock, a hold and a de
 | Call | What it does |
 |-|-|
 | `Policy(events, holds, fields)` | Checks a policy, and fails with `InvalidPolicy`, which lists every problem. |
-| `policy.age(edit record, now, coarsen)` | Makes the reductions that are due, and returns them with the next time. If `coarsen` fails, that field stays in the last stage that it reached, and `age` passes the failure on once the other fields are done. |
+| `policy.age(edit record, now, coarsen)` | Makes the reductions that are due, and returns them with the next time. If `coarsen` fails, that field stays in the last stage that it reached, unless it's a stuck copy (see below), and `age` passes the failure on once the other fields are done. |
 | `policy.plan(records, now)` | Returns what's due and the next time, and changes nothing. It never reads a value, so a `Record<()>` will do. |
 | `policy.plan_record(record, now)` | The same for one record, so that one bad record needn't stop the rest. |
 
@@ -63,6 +63,20 @@ doesn't know, or a hold that ends before it begins. Such a record isn't changed.
 If you make a plan's reductions yourself, do it in the transaction that read the records, or a hold
 could arrive in between. Coarsen through each stage in a reduction's `via`, and then to `to`. If `to`
 is none, remove the field. A reduction names its record only by id, so give each record its own.
+
+## When `coarsen` fails
+The field stays in the last stage that it reached. But **a stuck copy is removed** if that stage, or
+any later one, reveals a source's stage whose time is up. A stage's time is up from the moment that
+a limit which ends it expires, counting the source's restarts and pauses. That's so even if a hold
+keeps the source, or the record doesn't have it.
+
+A held copy isn't touched, and a copy of the removed field keeps to its own schedule. The run that
+removes a copy still fails, so that the loss is noticed. One failure is enough, so give a copy a
+shorter limit than its source if you want time to try again.
+
+A plan never lists these removals, since it doesn't call `coarsen`. **If you make the reductions
+yourself, follow this rule too.** You can have `age` apply it: make all the reductions that you can,
+call `age` on the result with the same `now` and a `coarsen` that always fails, and save what's left.
 
 ## Writing a policy
 - **Stages** go from the most detail to the least, and the field is removed when the last ends. A
@@ -87,6 +101,7 @@ is none, remove the field. A reduction names its record only by id, so give each
   survives a run once the record has had no events or holds for as long as a limit that's started.
 - The exceptions are a record that's refused, and a field on whose own value `coarsen` fails. That
   field stops just before the stage that failed, holds up no other, and is still removed on time.
+  It's removed early exactly when it's a stuck copy whose source's time is up, as described above.
 - A plan lists exactly those reductions, each once for each record that needs it. If the records'
   ids differ, no field of a record is listed twice.
 - The value that `age` leaves in a field is what `coarsen` makes of the old one, given the field's
@@ -95,14 +110,17 @@ is none, remove the field. A reduction names its record only by id, so give each
   them. On any other, `age` fails exactly when `coarsen` has stopped a field short.
 - Given the same events and holds, one late run leaves each field with the same stage and value as
   any number of earlier runs followed by that one, unless the field is held at that moment. That's
-  so even if runs fail, and it succeeds just when the last of those would. A held field catches up
-  at the first run after its release.
+  so even if runs fail. It succeeds just when the last of those would, except that it may fail on a
+  stuck copy that they had already removed. A held field catches up at the first run after its
+  release.
 - Given the same events and holds, nothing becomes due before the reported next time, and something
   does then.
 - A policy is accepted exactly when it follows the rule for derived fields above, and has none of
   the mistakes that NOTES.md lists. It then holds just the fields, events and holds that you gave.
-- Under an accepted policy, a run that takes a source past a stage leaves no field in a stage that's
-  declared to reveal it, unless `coarsen` fails on that copy's own value, and then so does the run.
+- Once the time is up for a source's stage, no run on a valid record leaves an unheld field in a
+  stage that's declared to reveal it, whatever `coarsen` returns or fails on.
+- A run that takes a source past a stage leaves no field at all in a stage that reveals it, unless
+  that source is itself a stuck copy that was removed before the stage's time was up.
 - The four calls always end and never panic, as long as `coarsen` does the same and memory lasts.
 
 **Where the proofs stop.** The claims on `plan`, `plan_record` and `age` are checked for Text and Int
@@ -114,7 +132,7 @@ don't cover code of yours that makes a plan's reductions.
 
 ## What's only tested
 - The order of a plan's reductions, and that `age` keeps a record's fields in order.
-- That `coarsen` is called no more often than needed, and never for a field that's being removed.
+- That `coarsen` is called no more often than needed, and never for a field that's due for removal.
 - That `age` passes on the first failure, if `coarsen` fails for several fields.
 - That runs which don't yet know of later events and holds agree with a day-by-day model.
 - Which problems a refusal names, that a policy's refusal lists them all, and their wording.

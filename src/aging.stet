@@ -1,16 +1,18 @@
 // Makes the reductions that are due, for a record that's in memory.
 part of policy
 
+import ./copies { gives_away, reveals_expired_source }
 import ./records { Kept }
 
 // Brings a record up to date, and returns what was done and when to look again.
 //
 // `coarsen(field, stage, value)` returns the value for `stage`, given the value for the stage just
 // before it. A late run calls it for each stage in turn, as punctual runs would have, so rounding
-// twice gives the same answer either way. It isn't called for a field that's being removed.
+// twice gives the same answer either way. It isn't called for a field that's due for removal.
 //
 // If `coarsen` fails, that field stays in the last stage that it reached, and the others are still
-// brought up to date. The first such failure is then passed on, so save the record either way.
+// brought up to date. But a copy that's stuck is removed once the time is up for a source that it
+// reveals. The first failure is then passed on, so save the record either way.
 pub fn Policy.age<Value: Owned + Copy, E>(
   self,
   edit record: Record<Value>,
@@ -27,7 +29,13 @@ pub fn Policy.age<Value: Owned + Copy, E>(
   claim if succeeds { identical(result, @plan_record(before, now)) }
 
   claim if @fits(before) {
-    every _, field in @fields { is_caught_up(field, before, record, now, coarsen) }
+    every name, field in @fields {
+      if @is_stuck_copy(field, before, now, coarsen) and not field.is_held(history, now) {
+        not record.fields.has(name)
+      } else {
+        is_caught_up(field, before, record, now, coarsen)
+      }
+    }
   }
 
   claim every name, field in @fields {
@@ -113,8 +121,42 @@ pub fn Policy.age<Value: Owned + Copy, E>(
     record.fields[reduction.field] = kept
   }
 
-  if take failure is some(e) { fail e }
+  prove every _, field in @fields { @is_judged_alike(field, before, record, now, coarsen) } by {
+    judged_alike(self, field, before, record, now, coarsen)
+  }
+
+  if take failure is some(e) {
+    @remove_stuck_copies(edit record, now)
+    fail e
+  }
+
   plan
+}
+
+// Removes each field that `coarsen` has left behind its schedule, if it gives away a source whose
+// time is up.
+fn Policy.remove_stuck_copies<Value: Owned>(self, edit record: Record<Value>, now: Moment) {
+  spec before = old record
+
+  proved require @fits(record)
+  claim @fits(record) and identical(record, Record { ..before, fields: record.fields })
+  claim every name, field in @fields {
+    if @is_overdue_copy(field, before.stage_of(field), before.history(), now) {
+      not record.fields.has(name)
+    } else {
+      identical(record.fields.get(name), before.fields.get(name))
+    }
+  }
+
+  history = record.history()
+  record.fields.retain((name, kept) => not @must_go(name, kept.stage, history, now))
+}
+
+fn Policy.must_go(self, name: Text, stage: Text, history: History, now: Moment) -> Bool {
+  field = @fields[name]
+  current = field.find_stage(stage) else panic("the record was checked")
+  reveals_expired_source(@fields, field, current, history, now)
+    and field.review(current, history, now).stage > current
 }
 
 // The claims are written in these terms.
@@ -162,4 +204,91 @@ internal spec fn is_stuck<Value: Owned + Copy, E>(
   stage = field.stages.get(record.stage_of(field) + 1) else return false
   _ = coarsen(field.name, stage.name, kept.value) catch _ { return true }
   false
+}
+
+// Whether `coarsen` can't take a field beyond some stage, and that one or a later one reveals a
+// source whose time is up.
+internal spec fn Policy.is_stuck_copy<Value: Owned + Copy, E>(
+  self,
+  field: Field,
+  record: Record<Value>,
+  now: Moment,
+  coarsen: fn(Str, Str, Value) -> Value fails E,
+) -> Bool {
+  any stop in record.stage_of(field)..field.stages.size - 1 {
+    value_at(field, record, stop, coarsen) is not none
+      and value_at(field, record, stop + 1, coarsen) is none
+      and gives_away(@fields, field, stop, record.history(), now)
+  }
+}
+
+// The same, as it's seen after a run: the field is still due, and would give a source away.
+spec fn Policy.is_overdue_copy(
+  self,
+  field: Field,
+  stage: Size,
+  history: History,
+  now: Moment,
+) -> Bool {
+  field.is_due(stage, history, now) and gives_away(@fields, field, stage, history, now)
+}
+
+// Whether those two agree about a field that a run has kept.
+spec fn Policy.is_judged_alike<Value: Owned + Copy, E>(
+  self,
+  field: Field,
+  before: Record<Value>,
+  after: Record<Value>,
+  now: Moment,
+  coarsen: fn(Str, Str, Value) -> Value fails E,
+) -> Bool {
+  not after.fields.has(field.name)
+    or @is_overdue_copy(field, after.stage_of(field), before.history(), now)
+      == (@is_stuck_copy(field, before, now, coarsen) and not field.is_held(before.history(), now))
+}
+
+// They do, since there's only one stage at which `coarsen` can stop.
+proof fn judged_alike<Value: Owned + Copy, E>(
+  policy: Policy,
+  field: Field,
+  before: Record<Value>,
+  after: Record<Value>,
+  now: Moment,
+  coarsen: fn(Str, Str, Value) -> Value fails E,
+) {
+  require follows_its_sources(policy.fields, field)
+  require is_caught_up(field, before, after, now, coarsen)
+  require if after.fields.get(field.name) is some(kept) {
+    identical(value_at(field, before, after.stage_of(field), coarsen), some(kept.value))
+  }
+
+  claim policy.is_judged_alike(field, before, after, now, coarsen)
+
+  made_in_turn(field, before, after.stage_of(field), coarsen)
+  prove every stop in before.stage_of(field)..field.stages.size {
+    if value_at(field, before, stop, coarsen) is not none {
+      every stage in before.stage_of(field)..=stop {
+        value_at(field, before, stage, coarsen) is not none
+      }
+    }
+  } by {
+    made_in_turn(field, before, stop, coarsen)
+  }
+}
+
+// A stage can only be made if all those on the way to it can.
+internal proof fn made_in_turn<Value: Owned + Copy, E>(
+  field: Field,
+  record: Record<Value>,
+  to: Int,
+  coarsen: fn(Str, Str, Value) -> Value fails E,
+) {
+  decreases to
+  claim if value_at(field, record, to, coarsen) is not none {
+    every stage in record.stage_of(field)..=to {
+      value_at(field, record, stage, coarsen) is not none
+    }
+  }
+
+  if to > record.stage_of(field) { made_in_turn(field, record, to - 1, coarsen) }
 }

@@ -1,4 +1,5 @@
-// Checks that no derived field can keep detail longer than its source.
+// Checks that no derived field can keep detail longer than its source, and says when one that
+// couldn't be coarsened has to go.
 //
 // It compares each copy with its direct sources only. That covers a copy of a copy too, since each
 // link of the chain ends no later than the one before it.
@@ -95,7 +96,39 @@ fn hold_problems(derived: Field, origin: Field) -> List<PolicyProblem> {
   problems
 }
 
+// Whether a stage of `derived`, or any later one, reveals a source whose time is up.
+internal fn reveals_expired_source(
+  fields: Map<Text, Field>,
+  derived: Field,
+  stage: Size,
+  history: History,
+  now: Moment,
+) -> Bool {
+  proved require stage <= derived.stages.size and follows_its_sources(fields, derived)
+  claim result == gives_away(fields, derived, stage, history, now)
+
+  for each in derived.stages[stage..] {
+    for source in each.reveals {
+      if fields[source.field].has_run_out(source.stage, history, now) { return true }
+    }
+  }
+
+  false
+}
+
 // The claims are written in these terms.
+
+internal spec fn gives_away(
+  fields: Map<Text, Field>,
+  derived: Field,
+  stage: Size,
+  history: History,
+  at: Moment,
+) -> Bool {
+  any i in stage..derived.stages.size {
+    any source in derived.stages[i].reveals { is_time_up(fields, source, history, at) }
+  }
+}
 
 // Whether a limit that ends a source's stage has expired, whatever holds are in force.
 internal spec fn is_time_up(
@@ -114,7 +147,8 @@ internal spec fn follows_its_sources(fields: Map<Text, Field>, derived: Field) -
   }
 }
 
-// Whether `derived` is due to leave a stage whenever its source is, in every possible history.
+// Whether the time is up for a stage of `derived` whenever it is for its source, and it's due to
+// leave that stage whenever its source is, in every possible history.
 internal spec fn follows(
   fields: Map<Text, Field>,
   derived: Field,
@@ -125,7 +159,10 @@ internal spec fn follows(
   origin_stage = origin.position(source.stage)
   origin_stage < origin.stages.size and every history: History {
     every at: Moment {
-      if origin.is_due(origin_stage, history, at) { derived.is_due(stage, history, at) }
+      if origin.is_past(origin_stage, history, at) {
+        derived.is_past(stage, history, at)
+          and (origin.is_held(history, at) or not derived.is_held(history, at))
+      }
     }
   }
 }

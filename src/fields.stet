@@ -78,6 +78,19 @@ internal fn Field.review(self, current: Size, history: History, now: Moment) -> 
   Review { stage, next: first_free(history.holds, kinds, max(deadline, now)) }
 }
 
+// Whether a limit that ends the named stage has expired, even if a hold keeps the field there.
+internal fn Field.has_run_out(self, name: Text, history: History, now: Moment) -> Bool {
+  proved require @position(name) < @stages.size
+  claim result == @is_past(@position(name), history, now)
+
+  first = @find_stage(name) else panic("the policy was checked")
+  for stage in @stages[first..] {
+    if stage.expiry(history, @paused_by) is some(end) and end <= now { return true }
+  }
+
+  false
+}
+
 fn Stage.expiry(self, history: History, paused_by: [Text]) -> Moment? {
   claim every at: Moment {
     is_reached(result, at) == @has_expired(history, paused_by, at)

@@ -10,7 +10,7 @@
 import ./copies { is_time_up }
 import ./fields { Field, Source }
 import ./holds { is_reached, time_passes_while_free }
-import ./policy { Plan, Policy, is_due_again, is_stuck, value_at }
+import ./policy { Plan, Policy, is_caught_up, is_due_again, is_stuck, made_in_turn, value_at }
 import ./records { Record }
 
 pub data Failed {}
@@ -60,7 +60,8 @@ pub fn plan_spares_held_fields(policy: Policy, records: [Record<Text>], now: Mom
 }
 
 // No detail is lost early. A field only leaves a stage if a limit on it, or on a later one, has had
-// its full length since an event that starts it.
+// its full length since an event that starts it. The only exception is a stuck copy whose source's
+// time is up, and the run that removes one fails.
 pub fn nothing_goes_early(
   policy: Policy,
   edit record: Record<Text>,
@@ -69,6 +70,20 @@ pub fn nothing_goes_early(
 ) {
   claim every _, field in policy.fields {
     every left in (old record).stage_of(field)..record.stage_of(field) {
+      (fails and policy.is_stuck_copy(field, old record, now, coarsen))
+        or any i in left..field.stages.size {
+          any limit in field.stages[i].limits {
+            any event in record.events {
+              event.name == limit.after and event.at <= now and now - event.at >= limit.keep
+            }
+          }
+        }
+    }
+  }
+
+  spec history = record.history()
+  prove every _, field in policy.fields {
+    every left in record.stage_of(field)..field.stage_due(record.stage_of(field), history, now) {
       any i in left..field.stages.size {
         any limit in field.stages[i].limits {
           any event in record.events {
@@ -139,8 +154,9 @@ pub fn nothing_lingers(
 
 pub data Succeeded { punctual: Bool, late: Bool }
 
-// Earlier runs make no difference to whether a run succeeds, or to the stage and the value that it
-// leaves in a field that isn't held. Any of the runs may fail, including the last.
+// Earlier runs make no difference to the stage and the value that a run leaves in a field that
+// isn't held. Any of the runs may fail, including the last. Nor do they change whether it succeeds,
+// except by removing a stuck copy that it would have failed on.
 pub fn late_run_catches_up(
   policy: Policy,
   edit punctual: Record<Text>,
@@ -151,6 +167,10 @@ pub fn late_run_catches_up(
 ) -> Succeeded {
   require punctual == late, runs.all(run => run <= now)
   claim result.punctual == result.late
+    or (result.punctual and any _, field in policy.fields {
+      policy.is_stuck_copy(field, old late, now, coarsen) and not is_under_hold(field, late, now)
+    })
+
   claim every name, field in policy.fields {
     if not is_under_hold(field, late, now) { punctual.fields.get(name) == late.fields.get(name) }
   }
@@ -165,7 +185,9 @@ pub fn late_run_catches_up(
     invariant every _, field in policy.fields {
       late.stage_of(field) <= punctual.stage_of(field)
         and (punctual.stage_of(field) == late.stage_of(field)
-          or field.is_past(punctual.stage_of(field) - 1, late.history(), now))
+          or field.is_past(punctual.stage_of(field) - 1, late.history(), now)
+          or (not punctual.fields.has(field.name)
+            and policy.is_stuck_copy(field, late, now, coarsen)))
     }
 
     invariant every _, field in policy.fields { is_on_the_way(field, late, punctual, coarsen) }
@@ -175,14 +197,32 @@ pub fn late_run_catches_up(
     prove every _, field in policy.fields { is_on_the_way(field, late, punctual, coarsen) } by {
       same_from_there(field, late, before, punctual.stage_of(field), coarsen)
     }
+
+    prove every _, field in policy.fields {
+      if policy.is_stuck_copy(field, before, run, coarsen) {
+        policy.is_stuck_copy(field, late, now, coarsen)
+      }
+    } by {
+      stuck_all_along(policy, field, late, before, run, now, coarsen)
+    }
   }
 
   // Both records are due to reach the same stages, and by the same values.
   spec history = late.history()
   prove every _, field in policy.fields {
     is_under_hold(field, late, now)
+      or policy.is_stuck_copy(field, late, now, coarsen)
       or field.stage_due(punctual.stage_of(field), history, now)
         == field.stage_due(late.stage_of(field), history, now)
+  }
+
+  prove every _, field in policy.fields {
+    if punctual.fields.has(field.name) {
+      policy.is_stuck_copy(field, punctual, now, coarsen)
+        == policy.is_stuck_copy(field, late, now, coarsen)
+    }
+  } by {
+    stuck_all_along(policy, field, late, punctual, now, now, coarsen)
   }
 
   spec start = late
@@ -194,13 +234,42 @@ pub fn late_run_catches_up(
     same_from_there(field, start, midway, punctual.stage_of(field), coarsen)
   }
 
-  // So if `coarsen` stops one of them short, it stops the other there too.
+  // A stuck copy is gone from both.
+  prove every name, field in policy.fields {
+    if policy.fits(start)
+        and policy.is_stuck_copy(field, start, now, coarsen)
+        and not is_under_hold(field, start, now) {
+      not punctual.fields.has(name) and not late.fields.has(name)
+    }
+  }
+
   prove every _, field in policy.fields {
-    is_under_hold(field, start, now) or punctual.stage_of(field) == late.stage_of(field)
+    if policy.fits(start) and not policy.is_stuck_copy(field, start, now, coarsen) {
+      is_caught_up(field, midway, punctual, now, coarsen)
+        and is_caught_up(field, start, late, now, coarsen)
+    }
+  }
+
+  // If `coarsen` stops any other field short in one of them, it stops it there in the other too.
+  prove every _, field in policy.fields {
+    if not policy.is_stuck_copy(field, start, now, coarsen)
+        and not is_under_hold(field, start, now) {
+      punctual.stage_of(field) == late.stage_of(field)
+    }
   } by {
     stuck_for_good(field, start, punctual, late.stage_of(field), coarsen)
     stuck_for_good(field, start, late, punctual.stage_of(field), coarsen)
   }
+
+  prove every _, field in policy.fields {
+    if succeeded.late {
+      punctual.stage_of(field) == field.stage_due(midway.stage_of(field), history, now)
+    }
+  } by {
+    cases policy.is_stuck_copy(field, start, now, coarsen)
+  }
+
+  prove if succeeded.late { succeeded.punctual }
 
   succeeded
 }
@@ -263,7 +332,8 @@ pub fn no_copy_outlasts_its_sources_time(
 }
 
 // A run that takes detail from a field also takes it from every field that reveals that detail,
-// unless `coarsen` fails on that copy's own value, and then the run says so.
+// whatever `coarsen` does to the copy. But if the source is itself a stuck copy that goes early,
+// its own copies keep to their schedules.
 pub fn no_copy_outlives_its_source(
   policy: Policy,
   edit record: Record<Text>,
@@ -275,7 +345,9 @@ pub fn no_copy_outlives_its_source(
       every source in stage.reveals {
         if has_detail(policy, old record, source) and not has_detail(policy, record, source) {
           record.stage_of(derived) > index
-            or (fails and index < derived.stages.size - 1 and is_stuck(derived, record, coarsen))
+            or (fails
+              and not is_time_up(policy.fields, source, (old record).history(), now)
+              and policy.is_stuck_copy(policy.fields[source.field], old record, now, coarsen))
         }
       }
     }
@@ -342,4 +414,34 @@ proof fn stuck_for_good(
   }
 
   if to > aged.stage_of(field) { stuck_for_good(field, start, aged, to - 1, coarsen) }
+}
+
+// Stopping on the way makes no difference to whether a copy is stuck, and one that's stuck stays
+// so.
+proof fn stuck_all_along(
+  policy: Policy,
+  field: Field,
+  start: Record<Text>,
+  aged: Record<Text>,
+  run: Moment,
+  now: Moment,
+  coarsen: fn(Str, Str, Text) -> Text fails Failed,
+) {
+  require start.stage_of(field) <= aged.stage_of(field), run <= now
+  require is_on_the_way(field, start, aged, coarsen)
+  require identical(aged.history(), start.history())
+  claim if policy.is_stuck_copy(field, aged, run, coarsen) {
+    policy.is_stuck_copy(field, start, now, coarsen)
+  }
+
+  claim if aged.fields.has(field.name) and policy.is_stuck_copy(field, start, run, coarsen) {
+    policy.is_stuck_copy(field, aged, run, coarsen)
+  }
+
+  made_in_turn(field, start, aged.stage_of(field), coarsen)
+  prove every to in aged.stage_of(field)..field.stages.size {
+    value_at(field, aged, to, coarsen) == value_at(field, start, to, coarsen)
+  } by {
+    same_from_there(field, start, aged, to, coarsen)
+  }
 }

@@ -1,6 +1,6 @@
 // Gives the package inputs that are large in each way that they can be. Any work that grows with
 // the square of their size takes longer than a test is allowed.
-import ageout { Event, Field, Hold, Kept, Limit, Plan, Policy, Record, Stage }
+import ageout { Event, Field, Hold, Kept, Limit, Plan, Policy, Record, Source, Stage }
 
 const many = 200_000
 
@@ -58,6 +58,20 @@ test "many fields, whether they're kept, coarsened or removed" {
   plan = policy_of(names).age(edit record, hour(now), (_, _, value) => value)
   expect plan.reductions.size == reduced
   expect record.fields.size == left
+}
+
+data Stuck {}
+
+test "many copies that can't be coarsened" {
+  names = List.filled_by(many, number => "copy {number}")
+  var fields = names.map(name => field(name)), record = record_of("r", names)
+  for edit derived in fields {
+    derived.stages[0].reveals = [Source { field: "place", stage: "exact" }]
+  }
+
+  policy = Policy(["login"], ["lawsuit", "dispute"], fields + [field("place")])
+  expect policy.age(edit record, hour(3), (_, _, _) => fail Stuck {}) fails Stuck {}
+  expect record.fields.is_empty()
 }
 
 test "many records" {

@@ -136,3 +136,49 @@ test "a copy that's stuck before the stage that reveals its source goes too" {
   expect run(policy, edit record, day(30), ["street"]) fails CannotMake { stage: "street" }
   expect contents(record) == ["address (town): town"]
 }
+
+test "it's the source's clock that counts, with restarts and pauses that the copy doesn't heed" {
+  var source = Field { ..address(), paused_by: ["lawsuit"] }
+  source.stages[0].limits[0].restarted_by = ["delivered"]
+  policy = policy_of([source, location()])
+  var record = fresh(policy)
+  record.events.push(Event { name: "delivered", at: day(5) })
+  record.holds.push(Hold { kind: "lawsuit", from: day(10), until: day(17) })
+  expect run(policy, edit record, day(42) - 1us) fails CannotMake { stage: "region" }
+  expect record.fields.has("location")
+  expect run(policy, edit record, day(42)) fails CannotMake { stage: "region" }
+  expect contents(record) == ["address (town): town"]
+}
+
+test "a copy of a removed copy keeps to its own schedule" {
+  region = Source { field: "location", stage: "region" }
+  zone = Stage { name: "zone", limits: for_days(100), reveals: [region] }
+  policy = policy_of([address(), location(), Field { name: "tax", stages: [zone], held_by: [] }])
+  var record = fresh(policy)
+  expect run(policy, edit record, day(30)) fails CannotMake { stage: "region" }
+  expect contents(record) == ["address (town): town", "tax (zone): zone"]
+  expect run(policy, edit record, day(31)) == Plan { reductions: [], next: day(100) }
+}
+
+test "a copy that gets past the stage that reveals its source may be stuck later, and stay" {
+  var derived = location()
+  derived.stages.insert(1, Stage { name: "district", limits: for_days(25) })
+  policy = policy_of([address(), derived])
+  var record = fresh(policy)
+  expect run(policy, edit record, day(4000)) fails CannotMake { stage: "region" }
+  expect contents(record) == ["location (district): district"]
+}
+
+test "a copy is removed even if the failure that's passed on is another field's" {
+  var record = fresh(shop())
+  expect run(shop(), edit record, day(30), ["town", "region"]) fails CannotMake { stage: "town" }
+  expect contents(record) == ["address (exact): exact"]
+}
+
+test "a caller who makes a plan's reductions can have age remove the stuck copies" {
+  var record = fresh(shop())
+  record.fields["address"] = Kept { stage: "town", value: "town" }
+  expect shop()
+    .age(edit record, day(30), (_, stage, _) => fail CannotMake { stage }) fails CannotMake { .. }
+  expect contents(record) == ["address (town): town"]
+}
