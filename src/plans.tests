@@ -1,4 +1,4 @@
-import ./examples { address_with_country, day, event, hold, order, phone, policy_of }
+import ./examples { address, address_with_country, day, event, hold, order, phone, policy_of }
 import ./records { Kept }
 
 fn shop() -> Policy { policy_of([address_with_country(), phone()]) }
@@ -66,4 +66,42 @@ test "a record that doesn't fit the policy is refused by name" {
 
   record.fields["address"].stage = "street"
   expect refusal(record) == "record a: address has no stage street"
+}
+
+// Each record has only an address, and the first is under a lawsuit.
+fn addresses(ids: [Text]) -> List<Record<Text>> {
+  var records = ids.map(id => order(id, 0))
+  for edit record in records { _ = record.fields.swap_remove("phone") }
+
+  records[0].holds.push(hold("lawsuit", 10))
+  records
+}
+
+fn verdict_on(records: [Record<Text>], today: Int) -> Text {
+  _ = policy_of([address()]).plan(records, day(today)) catch e { return "{e}" }
+  "accepted"
+}
+
+test "a repeated id is refused, whether or not anything is due" {
+  expect verdict_on(addresses(["a", "b", "a"]), each(40, 1)) == "record a: the id is repeated"
+}
+
+test "a repeat counts against the later record, and the first with a problem is reported" {
+  var records = addresses(["a", "b", "a"])
+  records[1].events.push(event("deliverd", 0))
+  expect verdict_on(records, 40) == "record b: the policy doesn't declare the event deliverd"
+
+  records.swap(1, 2)
+  expect verdict_on(records, 40) == "record a: the id is repeated"
+}
+
+test "ids are compared exactly" {
+  other = each("A", "a ", "")
+  expect policy_of([address()]).plan(addresses(["a", "b", other]), day(40)) == Plan {
+    reductions: [
+      Reduction { record: "b", field: "address", from: "exact", to: "town" },
+      Reduction { record: other, field: "address", from: "exact", to: "town" },
+    ],
+    next: day(365),
+  }
 }
