@@ -44,14 +44,15 @@ pub fn held_field_is_untouched(
   _ = policy.age(edit record, now, coarsen)
 }
 
-// Nor does a plan ask its caller to reduce one.
+// Nor does a plan ask its caller to reduce one, in any record that has the id it names.
 pub fn plan_spares_held_fields(policy: Policy, records: [Record<Text>], now: Moment) -> Plan {
   claim if succeeds {
     every reduction in result.reductions {
-      any record in records {
-        record.id == reduction.record
-          and policy.fields.get(reduction.field) is some(field)
-          and not is_under_hold(field, record, now)
+      records.any(record => record.id == reduction.record) and every record in records {
+        if record.id == reduction.record {
+          policy.fields.get(reduction.field) is some(field)
+            and not is_under_hold(field, record, now)
+        }
       }
     }
   }

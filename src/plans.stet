@@ -36,7 +36,7 @@ pub fn Policy.plan<Value: Owned>(self, records: [Record<Value>], now: Moment) ->
     }
   }
 
-  claim if succeeds and records.all_distinct(record => record.id) { result.has_no_repeats() }
+  claim if succeeds { result.has_no_repeats() }
   claim if succeeds {
     every record in records {
       every _, field in @fields { result.attends_to(field, record, record.history(), now) }

@@ -327,6 +327,28 @@ test "a plan for several records agrees with the model, and needs no values" (se
   }
 }
 
+test "a plan is refused for the first record that has a problem or repeats an id" (seed: u64) {
+  var rng = random.new(seed)
+  policy = random_policy(edit rng)
+  var records = List.filled_by(rng.below(5), _ => random_record(edit rng, policy))
+  var expected: Text? = none, earlier = List<Text>()
+  for edit record in records {
+    is_misspelled = rng.below(5) == 0
+    if is_misspelled { record.events.push(Event { name: "misspelled", at: day(0) }) }
+    if earlier.has(record.id) {
+      expected = expected else "record {record.id}: the id is repeated"
+    } else if is_misspelled {
+      expected = expected else "record {record.id}: the policy doesn't declare the event misspelled"
+    }
+
+    earlier.push(record.id)
+  }
+
+  var reported: Text? = none
+  _ = policy.plan(records, day(rng.below(last_day))) catch e { reported = "{e}" }
+  expect reported == expected
+}
+
 fn without_values(record: Record<Text>) -> Record<()> {
   fields = record.fields.map((name, kept) => (name, Kept { stage: kept.stage, value: () }))
   Record { id: record.id, fields: Map.of_pairs(fields), events: record.events, holds: record.holds }
