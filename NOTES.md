@@ -13,16 +13,14 @@
 - **What should become of a value that can't be coarsened?** It stays in the last stage that it
   reached, until it's mended or due for removal, and each run reports a failure. The exception is a
   stuck copy, under rule 6. The other fields go on time, and a source never waits for its copy.
-- **Should `plan` refuse records that share an id?** It doesn't, and only copies ids into reductions
-  and failures. So if one of two such records is held, a caller that goes by id could apply the
-  other's reduction to it. Refusing would stop that, but also callers that use ids as labels.
 - **Should a name that the policy doesn't know stop a whole record from ageing?** It does, and each
   run reports it, since the name may be a misspelled hold or restart. But then dropping a field
   or an event from a policy keeps all of an old record's fields until that record is mended.
 
 ## Rules that must always hold
 1. A field never regains detail.
-2. A held field is never reduced.
+2. A held field is never reduced, and no plan names a field that's held in any given record with
+   that id.
 3. Nothing is reduced before its time, except a stuck copy under rule 6. Nothing that's free of holds
    is kept past its time, unless `coarsen` fails on its own value. Even that doesn't put off its
    removal.
@@ -46,6 +44,7 @@
   its copies, so record an event that both have a limit on.
 - A kind of hold that's in both of a field's lists pauses its clocks.
 - A deadline beyond the last Moment never comes.
+- If a record both repeats an id and has another problem, `plan` reports the repeat.
 - A policy is also refused for a repeated field or stage, a field with no stages, a negative limit,
   an undeclared event or hold, a declared hold that no field names, or a limit that a later stage's
   always comes before.

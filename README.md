@@ -58,11 +58,14 @@ events or holds change**. demo/main.stet adds a restarted clock, a hold and a de
 | `policy.plan_record(record, now)` | The same for one record, so that one bad record needn't stop the rest. |
 
 The last three fail with `InvalidRecord` if a record has a field, stage, event or hold that the policy
-doesn't know, or a hold that ends before it begins. Such a record isn't changed.
+doesn't know, or a hold that ends before it begins. Such a record isn't changed. `plan` also fails with
+it if an id repeats, whether or not anything is due. Ids are compared exactly, a repeat counts
+against the later record, and the first record with any problem is the one reported.
 
 If you make a plan's reductions yourself, do it in the transaction that read the records, or a hold
 could arrive in between. Coarsen through each stage in a reduction's `via`, and then to `to`. If `to`
-is none, remove the field. A reduction names its record only by id, so give each record its own.
+is none, remove the field. A reduction names its record only by id, and ids are only compared within
+one call of `plan`, so give each record its own.
 
 ## When `coarsen` fails
 The field stays in the last stage that it reached. But **a stuck copy is removed** if that stage, or
@@ -94,16 +97,15 @@ call `age` on the result with the same `now` and a `coarsen` that always fails, 
 
 ## What's proved
 - A field never goes back to an earlier stage, and a removed one never returns.
-- A held field is left exactly as it was. No plan asks for it to be reduced, as long as the records'
-  ids differ.
+- A held field is left exactly as it was. No plan names a field that's held in any of the given
+  records with that id.
 - A run moves every other field just past the stages whose limits have expired, counting restarts
   and pauses to the microsecond. No stage ends until a limit has had its full length, and none
   survives a run once the record has had no events or holds for as long as a limit that's started.
 - The exceptions are a record that's refused, and a field on whose own value `coarsen` fails. That
   field stops just before the stage that failed, holds up no other, and is still removed on time.
   It's removed early exactly when it's a stuck copy whose source's time is up, as described above.
-- A plan lists exactly those reductions, each once for each record that needs it. If the records'
-  ids differ, no field of a record is listed twice.
+- A plan lists exactly those reductions, and no field of a record is listed twice.
 - The value that `age` leaves in a field is what `coarsen` makes of the old one, given the field's
   name and each stage that it enters, in order.
 - `plan`, `plan_record` and `age` refuse just the records described above, and change nothing in
@@ -135,7 +137,7 @@ don't cover code of yours that makes a plan's reductions.
 - That `coarsen` is called no more often than needed, and never for a field that's due for removal.
 - That `age` passes on the first failure, if `coarsen` fails for several fields.
 - That runs which don't yet know of later events and holds agree with a day-by-day model.
-- Which problems a refusal names, that a policy's refusal lists them all, and their wording.
+- Which record and problems a refusal names, that a policy's refusal lists them all, and their wording.
 - That the work doesn't grow with the square of a history's length, or of the fields or records.
 - That `days` gives 24 hours for each day.
 

@@ -17,18 +17,22 @@ pub data Reduction { record: Text, field: Text, from: Text, via: List<Text> = []
 pub data Plan { reductions: List<Reduction>, next: Moment? }
 
 // Returns what's due at `now`, in the order of the records and their fields.
+//
+// A reduction names its record only by id, so one that was meant for a record could be applied to
+// another with the same id, which may be held. A repeated id is therefore refused.
 pub fn Policy.plan<Value: Owned>(self, records: [Record<Value>], now: Moment) -> Plan
     fails InvalidRecord {
   claim never panics
   claim terminates
-  claim fails == any record in records { not @fits(record) }
+  claim succeeds
+    == (records.all_distinct(record => record.id) and every record in records { @fits(record) })
   claim if succeeds {
     every each in result.reductions {
       any record in records { @is_called_for(each, record, record.history(), now) }
     }
   }
 
-  // Each reduction is listed once for each record that calls for it, even if records share an id.
+  // Each reduction is listed once for each record that calls for it.
   claim if succeeds {
     every each: Reduction {
       result.reductions.count_of(each)
@@ -49,8 +53,13 @@ pub fn Policy.plan<Value: Owned>(self, records: [Record<Value>], now: Moment) ->
     }
   }
 
-  var all = Plan { reductions: [], next: none }
+  var all = Plan { reductions: [], next: none }, ids = Set<Str>()
   for index, record in records {
+    invariant every id: Str {
+      ids.has(id) == any i in 0..index { records[i].id == id }
+    }
+
+    invariant records[..index].all_distinct(each => each.id)
     invariant every i in 0..index { @fits(records[i]) }
     invariant every each in all.reductions {
       any i in 0..index { @is_called_for(each, records[i], records[i].history(), now) }
@@ -65,8 +74,9 @@ pub fn Policy.plan<Value: Owned>(self, records: [Record<Value>], now: Moment) ->
         == records[..index].count(done => @is_called_for(each, done, done.history(), now))
     }
 
-    invariant if records.all_distinct(each => each.id) { all.has_no_repeats() }
+    invariant all.has_no_repeats()
 
+    if not ids.add(record.id) { refuse(record.id, :repeated_id) }
     plan = @plan_record(record, now)
     all.next = earlier(all.next, plan.next)
     all.reductions.append(plan.reductions)

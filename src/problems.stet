@@ -53,6 +53,7 @@ pub type RecordProblem =
   | unknown_event(event: Text)
   | unknown_hold(kind: Text)
   | backward_hold(kind: Text)
+  | repeated_id
 
 InvalidRecord is Shown {
   fn text(self) -> Text { "record {@record}: {@problem}" }
@@ -66,6 +67,7 @@ RecordProblem is Shown {
       :unknown_event(event) => "the policy doesn't declare the event {event}"
       :unknown_hold(kind) => "the policy doesn't declare the hold {kind}"
       :backward_hold(kind) => "the hold {kind} ends before it begins"
+      :repeated_id => "the id is repeated"
     }
   }
 }

@@ -319,7 +319,11 @@ test "values that can't be coarsened hold up nothing else, in daily runs or a la
 test "a plan for several records agrees with the model, and needs no values" (seed: u64) {
   var rng = random.new(seed)
   policy = random_policy(edit rng)
-  records = List.filled_by(rng.below(5), _ => random_record(edit rng, policy))
+  records = List.filled_by(rng.below(5), index => Record {
+    ..random_record(edit rng, policy),
+    id: "{index}",
+  })
+
   for today in 0..=last_day {
     expected = expected_plan(policy, records, today)
     expect policy.plan(records, day(today)) == expected
