@@ -1,21 +1,18 @@
 # Notes
 
 ## Open questions about the spec
-- **Two promises collide when a run is late and a hold has begun since the deadline.** Punctual runs
-  would already have reduced the field, but now it's held. The hold wins, because a reduction can't
-  be undone. The late record catches up at the first run after the hold ends.
-- **Does a hold suspend the clock, or only the reduction?** Both are common, so each field says which:
-  `paused_by` stops its clocks, and `held_by` lets them run.
-- **Is "a month" a calendar month?** Here a limit is a fixed length of time, such as 30 days.
-  Calendar months would need a time zone, and have no clear meaning for a clock that's been paused.
-- **Does "only the town for a year" count from the event, or from the end of the first month?** From
-  the event. Every limit names its own.
-- **What should become of a value that can't be coarsened?** It stays in the last stage that it
-  reached, until it's mended or due for removal, and each run reports a failure. The exception is a
-  stuck copy, under rule 6. The other fields go on time, and a source never waits for its copy.
-- **Should a name that the policy doesn't know stop a whole record from ageing?** It does, and each
-  run reports it, since the name may be a misspelled hold or restart. But then dropping a field
-  or an event from a policy keeps all of an old record's fields until that record is mended.
+None. The owner has settled these:
+- **A hold wins over a late run.** If one has begun since the deadline, the late record keeps what
+  punctual runs would have reduced, and catches up at the first run after the hold ends.
+- **Both kinds of hold stay.** `paused_by` stops a field's clocks, and `held_by` lets them run.
+- **Limits are fixed lengths,** such as 30 days, and not calendar months. Each counts from its own
+  event, and not from the end of the stage before.
+- **A value that can't be coarsened is kept,** in the last stage that it reached, until it's mended or
+  due for removal, and each run reports a failure. The exception is a stuck copy, under rule 6. The
+  other fields go on time, and a source never waits for its copy.
+- **The next time doesn't allow for another try.** The caller has to run a failed record again sooner.
+- **An unknown name stops a whole record,** since it may be a misspelled hold or restart. So a field
+  that's retired stays declared, with a zero limit on its last stage.
 
 ## Rules that must always hold
 1. A field never regains detail.

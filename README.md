@@ -36,19 +36,23 @@ fn main() {
     events: [Event { name: "delivered", at: now - days(40) }],
   }
 
-  plan = policy.age(edit order, now, coarsen) catch NoTown(_) {
-    // The other fields are up to date, so carry on and save the record. A plan lists what's stuck.
+  next = policy.age(edit order, now, coarsen).next catch NoTown(_) {
+    // The other fields are up to date, so carry on and save the record. But a plan's next time
+    // doesn't allow for another try, and may be a year away or none, so try again sooner.
     Log.line("can't coarsen a field of {order.id}")
-    policy.plan_record(order, now)
+    retry = now + 1h
+    min(policy.plan_record(order, now).next else retry, retry)
   }
 
   Console.print(order.fields["address"].value)  // Ely
-  if plan.next is some(next) { Console.print("look again in {(next - now) / days(1)} days") }  // 325
+  if next is some(moment) { Console.print("look again in {(moment - now) / 1h} hours") }  // 7800
 }
 ```
 
-Save the record, with each field's stage, and run it again at `plan.next` **and whenever its fields,
-events or holds change**. demo/main.stet adds a restarted clock, a hold and a derived field.
+Save the record, with each field's stage, and run it again at the next time **and whenever its
+fields, events or holds change**. **If a run fails, try that record again sooner.** The next time
+assumes that every reduction was made, so after a passing fault on day 30, waiting for it would keep
+the exact address until day 365. demo/main.stet adds a restarted clock, a hold and a derived field.
 
 | Call | What it does |
 |-|-|
@@ -94,6 +98,10 @@ call `age` on the result with the same `now` and a `coarsen` that always fails, 
   `reveals: [Source { field: "address", stage: "exact" }]`. For each limit that can end the source,
   it needs one from the same event that's no longer and has no other restarts. It can't be held or
   paused by anything that doesn't do the same to the source. Otherwise the policy is refused.
+- **To retire a field,** keep it declared, with a zero limit on its last stage. If you drop it, every
+  record that still has it is refused, and none of their fields age. Keep its stages' names, and
+  count the limit from an event that all those records have. Take the longer limits from that event
+  off its earlier stages, and give its copies the zero limit too, or the policy is refused.
 
 ## What's proved
 - A field never goes back to an earlier stage, and a removed one never returns.

@@ -12,7 +12,8 @@ import ./records { Kept }
 //
 // If `coarsen` fails, that field stays in the last stage that it reached, and the others are still
 // brought up to date. But a copy that's stuck is removed once the time is up for a source that it
-// reveals. The first failure is then passed on, so save the record either way.
+// reveals. The first failure is then passed on, so save the record either way. Try a failed record
+// again soon, since a plan's next time doesn't allow for that.
 pub fn Policy.age<Value: Owned + Copy, E>(
   self,
   edit record: Record<Value>,
