@@ -442,7 +442,5 @@ proof fn stuck_all_along(
   made_in_turn(field, start, aged.stage_of(field), coarsen)
   prove every to in aged.stage_of(field)..field.stages.size {
     value_at(field, aged, to, coarsen) == value_at(field, start, to, coarsen)
-  } by {
-    same_from_there(field, start, aged, to, coarsen)
   }
 }
