@@ -62,8 +62,8 @@ the exact address until day 365. demo/main.stet adds a restarted clock, a hold a
 | `policy.plan_record(record, now)` | The same for one record, so that one bad record needn't stop the rest. |
 
 The last three fail with `InvalidRecord` if a record has a field, stage, event or hold that the policy
-doesn't know, or a hold that ends before it begins. Such a record isn't changed. `plan` also fails with
-it if an id repeats, whether or not anything is due. Ids are compared exactly, a repeat counts
+doesn't know, or a hold that ends before it begins. Such a record isn't changed. `plan` also fails
+with it if an id repeats, whether or not anything is due. Ids are compared exactly, a repeat counts
 against the later record, and the first record with any problem is the one reported.
 
 If you make a plan's reductions yourself, do it in the transaction that read the records, or a hold
@@ -113,16 +113,16 @@ call `age` on the result with the same `now` and a `coarsen` that always fails, 
 - The exceptions are a record that's refused, and a field on whose own value `coarsen` fails. That
   field stops just before the stage that failed, holds up no other, and is still removed on time.
   It's removed early exactly when it's a stuck copy whose source's time is up, as described above.
-- A plan lists exactly those reductions, and no field of a record is listed twice.
+- A plan lists exactly the reductions that the limits call for, and no field of a record twice.
 - The value that `age` leaves in a field is what `coarsen` makes of the old one, given the field's
   name and each stage that it enters, in order.
 - `plan`, `plan_record` and `age` refuse just the records described above, and change nothing in
   them. On any other, `age` fails exactly when `coarsen` has stopped a field short.
 - Given the same events and holds, one late run leaves each field with the same stage and value as
   any number of earlier runs followed by that one, unless the field is held at that moment. That's
-  so even if runs fail. It succeeds just when the last of those would, except that it may fail on a
-  stuck copy that they had already removed. A held field catches up at the first run after its
-  release.
+  so even if runs fail. It succeeds just when the last of those would, except that it may fail
+  where that one succeeds if the record had a stuck copy to remove. A held field catches up at the
+  first run after its release.
 - Given the same events and holds, nothing becomes due before the reported next time, and something
   does then.
 - A policy is accepted exactly when it follows the rule for derived fields above, and has none of
@@ -145,7 +145,8 @@ don't cover code of yours that makes a plan's reductions.
 - That `coarsen` is called no more often than needed, and never for a field that's due for removal.
 - That `age` passes on the first failure, if `coarsen` fails for several fields.
 - That runs which don't yet know of later events and holds agree with a day-by-day model.
-- Which record and problems a refusal names, that a policy's refusal lists them all, and their wording.
+- Which record and problems a refusal names, that a policy's lists them all, and their wording.
+- The ways given above to retire a field, and to remove stuck copies after your own reductions.
 - That the work doesn't grow with the square of a history's length, or of the fields or records.
 - That `days` gives 24 hours for each day.
 
