@@ -1,7 +1,11 @@
 # Notes
 
 ## Open questions about the spec
-None. The owner has settled these:
+- **Should fields that reveal each other be storable?** Each is a copy of the other, and a copy needs
+  its sources, so `store` can't fill the first of them or give either a new date. The same goes for a
+  field that reveals one of its own stages. For now, a caller sets such values and dates by hand.
+
+The owner has settled these:
 - **A hold wins over a late run.** If one has begun since the deadline, the late record keeps what
   punctual runs would have reduced, and catches up at the first run after the hold ends.
 - **Both kinds of hold stay.** `paused_by` stops a field's clocks, and `held_by` lets them run.
@@ -15,28 +19,40 @@ None. The owner has settled these:
   that's retired stays declared, with a zero limit on its last stage.
 
 ## Rules that must always hold
-1. A field never regains detail.
+1. No run gives back detail or changes a value's date. Only a new value puts a field back in an
+   earlier stage.
 2. A held field is never reduced, and no plan names a field that's held in any given record with
    that id.
 3. Nothing is reduced before its time, except a stuck copy under rule 6. Nothing that's free of holds
    is kept past its time, unless `coarsen` fails on its own value. Even that doesn't put off its
    removal.
-4. Given the same events and holds, one late run produces the same record as many punctual ones, in
-   every field that isn't held at that moment, even when runs fail.
+4. Given the same dates, events and holds, one late run produces the same record as many punctual
+   ones, in every field that isn't held at that moment, even when runs fail.
 5. Nothing becomes due before the reported next time.
-6. A copy never keeps detail past its source's time. Once the time is up for a source's stage, no
-   run on a valid record leaves an unheld field in a stage that reveals it, whatever `coarsen` does.
-   A copy that's stuck in that stage, or before it, is removed.
+6. A copy never keeps detail past the time of the value that it was made from, however late it was
+   stored, and even if that value has been replaced. Once the time is up for a source's stage, by the
+   copy's date or the source's, no run on a valid record leaves an unheld field in a stage that
+   reveals it, whatever `coarsen` does. A copy that's stuck in that stage, or before it, is removed.
+7. No limit counts time from before a value's date.
+8. A copy is as old as the oldest value that it was made from. A record in which a copy is dated
+   later than a source of it is refused. An undated value is older than any dated one.
+9. Storing never loses a held value, reduces nothing and touches no other field. A refusal changes
+   nothing, and never shows a value.
 
 ## Other rules that a user would notice
 - A limit expires at exactly its deadline. A restart at that same moment is too late.
 - A hold covers the moment that it begins, and not the moment of its release. So one that begins at
   a deadline protects the field, though it no longer pauses that limit.
 - A limit that runs out under `held_by` stays expired. A restart later in the hold doesn't save it.
-- A limit expires only once for a record. A new value that's put in an expired field is reduced at
-  the next run, so a value that needs a fresh clock belongs in a new record.
-- A restart does nothing to a clock that hasn't started. A clock that never starts never expires.
-- Events and holds that are dated in the future count toward the next time, but not toward what's due.
+- A limit expires only once for a value. An undated value that's put in an expired field is reduced
+  at the next run.
+- A restart does nothing to a clock that hasn't started. A clock that never starts never expires, and
+  a date alone doesn't start one.
+- Events, holds and values that are dated in the future count toward the next time, but not toward
+  what's due. So not even an erasure removes a value before its date.
+- A copy takes its sources' earliest date even if that's after the moment of storing.
+- Storing is refused for an invalid record even if the new value would have mended it.
+- If there are several reasons not to store, the first in README.md's list is given.
 - A field that's ahead of its schedule stays where it is. Reducing a source by hand doesn't reduce
   its copies, so record an event that both have a limit on.
 - A kind of hold that's in both of a field's lists pauses its clocks.
@@ -44,7 +60,7 @@ None. The owner has settled these:
 - If a record both repeats an id and has another problem, `plan` reports the repeat.
 - A policy is also refused for a repeated field or stage, a field with no stages, a negative limit,
   an undeclared event or hold, a declared hold that no field names, or a limit that a later stage's
-  always comes before.
+  always comes before. A limit that waits doesn't always come before one that doesn't.
 - If two fields share a name, only the last is checked as a copy or a source.
 - The check on copies assumes that events can come in any order, and matches limits one to one. So it
   may refuse a copy that's safe in practice. Giving the copy the limit that's named mends that.
