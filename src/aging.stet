@@ -40,7 +40,7 @@ pub fn Policy.age<Value: Owned + Copy, E>(
   }
 
   claim every name, field in @fields {
-    field.is_due(before.stage_of(field), history, now)
+    field.is_due(before.stage_of(field), history, before.date_of(field), now)
       or identical(record.fields.get(name), before.fields.get(name))
   }
 
@@ -51,11 +51,16 @@ pub fn Policy.age<Value: Owned + Copy, E>(
     }
   }
 
+  claim every name, kept in record.fields {
+    before.fields.get(name) is some(was) and kept.date == was.date
+  }
+
   // It fails only for a record that doesn't fit, or because a field fell short.
   claim (fails InvalidRecord) == not @fits(before)
   claim succeeds
     == (@fits(before) and every _, field in @fields {
-      record.stage_of(field) == field.stage_due(before.stage_of(field), history, now)
+      record.stage_of(field)
+        == field.stage_due(before.stage_of(field), history, before.date_of(field), now)
     })
 
   plan = @plan_record(record, now)
@@ -78,6 +83,10 @@ pub fn Policy.age<Value: Owned + Copy, E>(
   for index, reduction in plan.reductions {
     invariant identical(record, Record { ..before, fields: record.fields })
     invariant every name, kept in record.fields { @has_stage(name, kept.stage) }
+    invariant every name, kept in record.fields {
+      before.fields.get(name) is some(was) and kept.date == was.date
+    }
+
     invariant every name in removed { not record.fields.has(name) }
     invariant every name, field in @fields {
       if removed.has(name) or any i in 0..index { plan.reductions[i].field == name } {
@@ -107,7 +116,7 @@ pub fn Policy.age<Value: Owned + Copy, E>(
     prove every i in 0..stages.size { stages[i] == field.stages[from + 1 + i].name }
     spec had_failed = failure is not none
     for done, stage in stages {
-      invariant kept.stage == field.stages[from + done].name
+      invariant kept.stage == field.stages[from + done].name and kept.date == before.date_of(field)
       invariant identical(value_at(field, before, from + done, coarsen), some(kept.value))
       invariant (failure is not none) == had_failed
 
@@ -116,7 +125,7 @@ pub fn Policy.age<Value: Owned + Copy, E>(
         break
       }
 
-      kept = Kept { stage, value }
+      kept = Kept { stage, value, date: kept.date }
     }
 
     record.fields[reduction.field] = kept
@@ -142,7 +151,13 @@ fn Policy.remove_stuck_copies<Value: Owned>(self, edit record: Record<Value>, no
   proved require @fits(record)
   claim @fits(record) and identical(record, Record { ..before, fields: record.fields })
   claim every name, field in @fields {
-    if @is_overdue_copy(field, before.stage_of(field), before.history(), now) {
+    if @is_overdue_copy(
+      field,
+      before.stage_of(field),
+      before.history(),
+      before.date_of(field),
+      now,
+    ) {
       not record.fields.has(name)
     } else {
       identical(record.fields.get(name), before.fields.get(name))
@@ -150,14 +165,20 @@ fn Policy.remove_stuck_copies<Value: Owned>(self, edit record: Record<Value>, no
   }
 
   history = record.history()
-  record.fields.retain((name, kept) => not @must_go(name, kept.stage, history, now))
+  record.fields.retain((name, kept) => not @must_go(name, kept, history, now))
 }
 
-fn Policy.must_go(self, name: Text, stage: Text, history: History, now: Moment) -> Bool {
+fn Policy.must_go<Value: Owned>(
+  self,
+  name: Text,
+  kept: Kept<Value>,
+  history: History,
+  now: Moment,
+) -> Bool {
   field = @fields[name]
-  current = field.find_stage(stage) else panic("the record was checked")
-  reveals_expired_source(@fields, field, current, history, now)
-    and field.review(current, history, now).stage > current
+  current = field.find_stage(kept.stage) else panic("the record was checked")
+  reveals_expired_source(@fields, field, current, history, kept.date, now)
+    and field.review(current, history, kept.date, now).stage > current
 }
 
 // The claims are written in these terms.
@@ -187,7 +208,7 @@ internal spec fn is_caught_up<Value: Owned + Copy, E>(
   now: Moment,
   coarsen: fn(Str, Str, Value) -> Value fails E,
 ) -> Bool {
-  to = field.stage_due(before.stage_of(field), before.history(), now)
+  to = field.stage_due(before.stage_of(field), before.history(), before.date_of(field), now)
   reached = after.stage_of(field)
   reached == to
     or (before.stage_of(field) <= reached < to
@@ -208,7 +229,7 @@ internal spec fn is_stuck<Value: Owned + Copy, E>(
 }
 
 // Whether `coarsen` can't take a field beyond some stage, and that one or a later one reveals a
-// source whose time is up.
+// source whose time is up by the field's own date.
 internal spec fn Policy.is_stuck_copy<Value: Owned + Copy, E>(
   self,
   field: Field,
@@ -219,7 +240,7 @@ internal spec fn Policy.is_stuck_copy<Value: Owned + Copy, E>(
   any stop in record.stage_of(field)..field.stages.size - 1 {
     value_at(field, record, stop, coarsen) is not none
       and value_at(field, record, stop + 1, coarsen) is none
-      and gives_away(@fields, field, stop, record.history(), now)
+      and gives_away(@fields, field, stop, record.history(), record.date_of(field), now)
   }
 }
 
@@ -229,9 +250,10 @@ spec fn Policy.is_overdue_copy(
   field: Field,
   stage: Size,
   history: History,
+  date: Moment?,
   now: Moment,
 ) -> Bool {
-  field.is_due(stage, history, now) and gives_away(@fields, field, stage, history, now)
+  field.is_due(stage, history, date, now) and gives_away(@fields, field, stage, history, date, now)
 }
 
 // Whether those two agree about a field that a run has kept.
@@ -244,7 +266,7 @@ spec fn Policy.is_judged_alike<Value: Owned + Copy, E>(
   coarsen: fn(Str, Str, Value) -> Value fails E,
 ) -> Bool {
   not after.fields.has(field.name)
-    or @is_overdue_copy(field, after.stage_of(field), before.history(), now)
+    or @is_overdue_copy(field, after.stage_of(field), before.history(), before.date_of(field), now)
       == (@is_stuck_copy(field, before, now, coarsen) and not field.is_held(before.history(), now))
 }
 

@@ -126,3 +126,12 @@ test "a late run that fails gets as far as punctual ones did" {
   expect shop().age(edit late, day(400), coarsen) fails Malformed {}
   expect late == punctual
 }
+
+test "a dated value ages from its own date, and keeps it" {
+  var record = order("a", 0)
+  record.fields["address"].date = day(400)
+  expect shop().age(edit record, day(400), coarsen).next == day(430)
+  expect contents(record) == ["address (exact): 4 Mill Lane, Ely, England"]
+  expect shop().age(edit record, day(765), coarsen).next == day(1130)
+  expect record.fields["address"] == Kept { stage: "country", value: "England", date: day(400) }
+}

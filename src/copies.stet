@@ -96,20 +96,22 @@ fn hold_problems(derived: Field, origin: Field) -> List<PolicyProblem> {
   problems
 }
 
-// Whether a stage of `derived`, or any later one, reveals a source whose time is up.
+// Whether a stage of `derived`, or any later one, reveals a source whose time is up. That's judged
+// from the copy's `date`, since the value that it was made from may have been replaced.
 internal fn reveals_expired_source(
   fields: Map<Text, Field>,
   derived: Field,
   stage: Size,
   history: History,
+  date: Moment?,
   now: Moment,
 ) -> Bool {
   proved require stage <= derived.stages.size and follows_its_sources(fields, derived)
-  claim result == gives_away(fields, derived, stage, history, now)
+  claim result == gives_away(fields, derived, stage, history, date, now)
 
   for each in derived.stages[stage..] {
     for source in each.reveals {
-      if fields[source.field].has_run_out(source.stage, history, now) { return true }
+      if fields[source.field].has_run_out(source.stage, history, date, now) { return true }
     }
   }
 
@@ -123,10 +125,11 @@ internal spec fn gives_away(
   derived: Field,
   stage: Size,
   history: History,
+  date: Moment?,
   at: Moment,
 ) -> Bool {
   any i in stage..derived.stages.size {
-    any source in derived.stages[i].reveals { is_time_up(fields, source, history, at) }
+    any source in derived.stages[i].reveals { is_time_up(fields, source, history, date, at) }
   }
 }
 
@@ -135,10 +138,11 @@ internal spec fn is_time_up(
   fields: Map<Text, Field>,
   source: Source,
   history: History,
+  date: Moment?,
   at: Moment,
 ) -> Bool {
   fields.get(source.field) is some(origin)
-    and origin.is_past(origin.position(source.stage), history, at)
+    and origin.is_past(origin.position(source.stage), history, date, at)
 }
 
 internal spec fn follows_its_sources(fields: Map<Text, Field>, derived: Field) -> Bool {
@@ -148,7 +152,7 @@ internal spec fn follows_its_sources(fields: Map<Text, Field>, derived: Field) -
 }
 
 // Whether the time is up for a stage of `derived` whenever it is for its source, and it's due to
-// leave that stage whenever its source is, in every possible history.
+// leave that stage whenever its source is, in every possible history, if both have the same date.
 internal spec fn follows(
   fields: Map<Text, Field>,
   derived: Field,
@@ -158,10 +162,12 @@ internal spec fn follows(
   origin = fields.get(source.field) else return false
   origin_stage = origin.position(source.stage)
   origin_stage < origin.stages.size and every history: History {
-    every at: Moment {
-      if origin.is_past(origin_stage, history, at) {
-        derived.is_past(stage, history, at)
-          and (origin.is_held(history, at) or not derived.is_held(history, at))
+    every date: Moment? {
+      every at: Moment {
+        if origin.is_past(origin_stage, history, date, at) {
+          derived.is_past(stage, history, date, at)
+            and (origin.is_held(history, at) or not derived.is_held(history, at))
+        }
       }
     }
   }
@@ -204,21 +210,27 @@ proof fn copy_is_past_first(derived: Field, stage: Size, origin: Field, origin_s
   }
 
   claim every history: History {
-    every at: Moment {
-      if origin.is_past(origin_stage, history, at) { derived.is_past(stage, history, at) }
+    every date: Moment? {
+      every at: Moment {
+        if origin.is_past(origin_stage, history, date, at) {
+          derived.is_past(stage, history, date, at)
+        }
+      }
     }
   } by {
     prove every i in origin_stage..origin.stages.size {
       every limit in origin.stages[i].limits {
-        if limit.has_expired(history, origin.paused_by, at) { derived.is_past(stage, history, at) }
+        if limit.has_expired(history, date, origin.paused_by, at) {
+          derived.is_past(stage, history, date, at)
+        }
       }
     } by {
       prove every j in stage..derived.stages.size {
         every own in derived.stages[j].limits {
-          if own.is_within(limit) { derived.is_past(stage, history, at) }
+          if own.is_within(limit) { derived.is_past(stage, history, date, at) }
         }
       } by {
-        stricter_expires_first(own, derived.paused_by, limit, origin.paused_by, history, at)
+        stricter_expires_first(own, derived.paused_by, limit, origin.paused_by, history, date, at)
       }
     }
   }

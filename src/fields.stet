@@ -51,12 +51,20 @@ internal data Review { stage: Size, next: Moment? }
 
 // Decides which stage a field that's in `current` should be in now, and when it's to leave that
 // one.
-internal fn Field.review(self, current: Size, history: History, now: Moment) -> Review {
+internal fn Field.review(
+  self,
+  current: Size,
+  history: History,
+  date: Moment?,
+  now: Moment,
+) -> Review {
   require current <= @stages.size
-  claim result.stage == @stage_due(current, history, now)
-  claim if result.next is some(next) { now < next and @is_due(result.stage, history, next) }
+  claim result.stage == @stage_due(current, history, date, now)
+  claim if result.next is some(next) { now < next and @is_due(result.stage, history, date, next) }
   claim every later: Moment {
-    if now <= later and @is_due(result.stage, history, later) { is_reached(result.next, later) }
+    if now <= later and @is_due(result.stage, history, date, later) {
+      is_reached(result.next, later)
+    }
   }
 
   kinds = @held_by + @paused_by
@@ -65,10 +73,10 @@ internal fn Field.review(self, current: Size, history: History, now: Moment) -> 
   // `end` is the earliest expiry among the stages from `stage` on.
   var stage = @stages.size, end: Moment? = none
   while stage > current {
-    invariant every at: Moment { is_reached(end, at) == @is_past(stage, history, at) }
+    invariant every at: Moment { is_reached(end, at) == @is_past(stage, history, date, at) }
     invariant not (is_free and is_reached(end, now))
 
-    expiry = @stages[stage - 1].expiry(history, @paused_by)
+    expiry = @stages[stage - 1].expiry(history, date, @paused_by)
     if is_free and expiry is some(moment) and moment <= now { break }
     end = earlier(end, expiry)
     stage -= 1
@@ -79,25 +87,31 @@ internal fn Field.review(self, current: Size, history: History, now: Moment) -> 
 }
 
 // Whether a limit that ends the named stage has expired, even if a hold keeps the field there.
-internal fn Field.has_run_out(self, name: Text, history: History, now: Moment) -> Bool {
+internal fn Field.has_run_out(
+  self,
+  name: Text,
+  history: History,
+  date: Moment?,
+  now: Moment,
+) -> Bool {
   proved require @position(name) < @stages.size
-  claim result == @is_past(@position(name), history, now)
+  claim result == @is_past(@position(name), history, date, now)
 
   first = @find_stage(name) else panic("the policy was checked")
   for stage in @stages[first..] {
-    if stage.expiry(history, @paused_by) is some(end) and end <= now { return true }
+    if stage.expiry(history, date, @paused_by) is some(end) and end <= now { return true }
   }
 
   false
 }
 
-fn Stage.expiry(self, history: History, paused_by: [Text]) -> Moment? {
+fn Stage.expiry(self, history: History, date: Moment?, paused_by: [Text]) -> Moment? {
   claim every at: Moment {
-    is_reached(result, at) == @has_expired(history, paused_by, at)
+    is_reached(result, at) == @has_expired(history, date, paused_by, at)
   }
 
   var end: Moment? = none
-  for limit in @limits { end = earlier(end, limit.expiry(history, paused_by)) }
+  for limit in @limits { end = earlier(end, limit.expiry(history, date, paused_by)) }
 
   end
 }
@@ -109,8 +123,14 @@ internal fn earlier(a: Moment?, b: Moment?) -> Moment? {
 
 // The claims are written in these terms.
 
-internal spec fn Stage.has_expired(self, history: History, paused_by: [Text], at: Moment) -> Bool {
-  any limit in @limits { limit.has_expired(history, paused_by, at) }
+internal spec fn Stage.has_expired(
+  self,
+  history: History,
+  date: Moment?,
+  paused_by: [Text],
+  at: Moment,
+) -> Bool {
+  any limit in @limits { limit.has_expired(history, date, paused_by, at) }
 }
 
 internal spec fn Field.is_held(self, history: History, at: Moment) -> Bool {
@@ -118,25 +138,47 @@ internal spec fn Field.is_held(self, history: History, at: Moment) -> Bool {
 }
 
 // Whether a stage's time is up, whatever holds are in force.
-internal spec fn Field.is_past(self, stage: Size, history: History, at: Moment) -> Bool {
-  any i in stage..@stages.size { @stages[i].has_expired(history, @paused_by, at) }
+internal spec fn Field.is_past(
+  self,
+  stage: Size,
+  history: History,
+  date: Moment?,
+  at: Moment,
+) -> Bool {
+  any i in stage..@stages.size { @stages[i].has_expired(history, date, @paused_by, at) }
 }
 
-internal spec fn Field.is_due(self, stage: Size, history: History, at: Moment) -> Bool {
-  @is_past(stage, history, at) and not @is_held(history, at)
+internal spec fn Field.is_due(
+  self,
+  stage: Size,
+  history: History,
+  date: Moment?,
+  at: Moment,
+) -> Bool {
+  @is_past(stage, history, date, at) and not @is_held(history, at)
 }
 
 // The stage that a field should be in at a given time, if it was in `current`.
-internal spec fn Field.stage_due(self, current: Size, history: History, at: Moment) -> Size {
+internal spec fn Field.stage_due(
+  self,
+  current: Size,
+  history: History,
+  date: Moment?,
+  at: Moment,
+) -> Size {
   decreases @stages.size - current
   claim current <= result <= max(current, @stages.size)
   claim if @is_held(history, at) {
     result == current
   } else {
-    every stage in current..@stages.size { (stage < result) == @is_past(stage, history, at) }
+    every stage in current..@stages.size { (stage < result) == @is_past(stage, history, date, at) }
   }
 
-  if @is_due(current, history, at) { @stage_due(current + 1, history, at) } else { current }
+  if @is_due(current, history, date, at) {
+    @stage_due(current + 1, history, date, at)
+  } else {
+    current
+  }
 }
 
 // The position of a stage, where none stands for removal and comes last.

@@ -10,12 +10,13 @@
 import ./copies { is_time_up }
 import ./fields { Field, Source }
 import ./holds { is_reached, time_passes_while_free }
+import ./limits { Limit }
 import ./policy { Plan, Policy, is_caught_up, is_due_again, is_stuck, made_in_turn, value_at }
 import ./records { Record }
 
 pub data Failed {}
 
-// A field never regains detail, whatever the time and the record's history.
+// No run gives back detail or changes a date, whatever the time and the record's history.
 pub fn never_regains_detail(
   policy: Policy,
   edit record: Record<Text>,
@@ -23,7 +24,9 @@ pub fn never_regains_detail(
   coarsen: fn(Str, Str, Text) -> Text fails Failed,
 ) {
   claim every _, field in policy.fields { record.stage_of(field) >= (old record).stage_of(field) }
-  claim every name, _ in record.fields { (old record).fields.has(name) }
+  claim every name, kept in record.fields {
+    (old record).fields.get(name) is some(was) and kept.date == was.date
+  }
 
   _ = policy.age(edit record, now, coarsen)
 }
@@ -61,8 +64,8 @@ pub fn plan_spares_held_fields(policy: Policy, records: [Record<Text>], now: Mom
 }
 
 // No detail is lost early. A field only leaves a stage if a limit on it, or on a later one, has had
-// its full length since an event that starts it. The only exception is a stuck copy whose source's
-// time is up, and the run that removes one fails.
+// its full length since both the value's date and an event that starts it. The only exception is a
+// stuck copy whose source's time is up, and the run that removes one fails.
 pub fn nothing_goes_early(
   policy: Policy,
   edit record: Record<Text>,
@@ -74,9 +77,7 @@ pub fn nothing_goes_early(
       (fails and policy.is_stuck_copy(field, old record, now, coarsen))
         or any i in left..field.stages.size {
           any limit in field.stages[i].limits {
-            any event in record.events {
-              event.name == limit.after and event.at <= now and now - event.at >= limit.keep
-            }
+            has_had_full_length(limit, old record, (old record).date_of(field), now)
           }
         }
     }
@@ -84,12 +85,15 @@ pub fn nothing_goes_early(
 
   spec history = record.history()
   prove every _, field in policy.fields {
-    every left in record.stage_of(field)..field.stage_due(record.stage_of(field), history, now) {
+    every left in record.stage_of(field)..field.stage_due(
+      record.stage_of(field),
+      history,
+      record.date_of(field),
+      now,
+    ) {
       any i in left..field.stages.size {
         any limit in field.stages[i].limits {
-          any event in record.events {
-            event.name == limit.after and event.at <= now and now - event.at >= limit.keep
-          }
+          has_had_full_length(limit, record, record.date_of(field), now)
         }
       }
     }
@@ -99,8 +103,9 @@ pub fn nothing_goes_early(
 }
 
 // No detail lingers. Once a record has had no events or holds for as long as a limit that's been
-// started, a run takes the field past that limit's stage. The only excuse is that `coarsen` fails
-// on that field's own value, and even that doesn't put off its removal.
+// started, and the value is that old too, a run takes the field past that limit's stage. The only
+// excuse is that `coarsen` fails on that field's own value, and even that doesn't put off its
+// removal.
 pub fn nothing_lingers(
   policy: Policy,
   edit record: Record<Text>,
@@ -116,7 +121,7 @@ pub fn nothing_lingers(
       every index, stage in field.stages {
         every limit in stage.limits {
           if now - quiet_since >= limit.keep
-              and record.events.any(event => event.name == limit.after) {
+              and has_started(limit, old record, (old record).date_of(field), quiet_since) {
             record.stage_of(field) > index
               or (fails and index < field.stages.size - 1 and is_stuck(field, record, coarsen))
           }
@@ -130,8 +135,8 @@ pub fn nothing_lingers(
     every stage in field.stages {
       every limit in stage.limits {
         if now - quiet_since >= limit.keep
-            and record.events.any(event => event.name == limit.after) {
-          limit.is_used_up(history, field.paused_by, quiet_since, now)
+            and has_started(limit, record, record.date_of(field), quiet_since) {
+          limit.is_used_up(history, record.date_of(field), field.paused_by, quiet_since, now)
         }
       }
     }
@@ -143,8 +148,8 @@ pub fn nothing_lingers(
     every index, stage in field.stages {
       every limit in stage.limits {
         if now - quiet_since >= limit.keep
-            and record.events.any(event => event.name == limit.after) {
-          field.stage_due(record.stage_of(field), history, now) > index
+            and has_started(limit, record, record.date_of(field), quiet_since) {
+          field.stage_due(record.stage_of(field), history, record.date_of(field), now) > index
         }
       }
     }
@@ -186,7 +191,7 @@ pub fn late_run_catches_up(
     invariant every _, field in policy.fields {
       late.stage_of(field) <= punctual.stage_of(field)
         and (punctual.stage_of(field) == late.stage_of(field)
-          or field.is_past(punctual.stage_of(field) - 1, late.history(), now)
+          or field.is_past(punctual.stage_of(field) - 1, late.history(), late.date_of(field), now)
           or (not punctual.fields.has(field.name)
             and policy.is_stuck_copy(field, late, now, coarsen)))
     }
@@ -213,8 +218,8 @@ pub fn late_run_catches_up(
   prove every _, field in policy.fields {
     is_under_hold(field, late, now)
       or policy.is_stuck_copy(field, late, now, coarsen)
-      or field.stage_due(punctual.stage_of(field), history, now)
-        == field.stage_due(late.stage_of(field), history, now)
+      or field.stage_due(punctual.stage_of(field), history, punctual.date_of(field), now)
+        == field.stage_due(late.stage_of(field), history, late.date_of(field), now)
   }
 
   prove every _, field in policy.fields {
@@ -264,7 +269,8 @@ pub fn late_run_catches_up(
 
   prove every _, field in policy.fields {
     if succeeded.late {
-      punctual.stage_of(field) == field.stage_due(midway.stage_of(field), history, now)
+      punctual.stage_of(field)
+        == field.stage_due(midway.stage_of(field), history, midway.date_of(field), now)
     }
   } by {
     cases policy.is_stuck_copy(field, start, now, coarsen)
@@ -293,12 +299,14 @@ pub fn next_time_is_exact(
 
   // The fields are now in the stages for which `next` was worked out.
   prove every _, field in policy.fields {
-    field.is_due(record.stage_of(field), record.history(), later)
+    field.is_due(record.stage_of(field), record.history(), record.date_of(field), later)
       == is_due_again(field, old record, (old record).history(), now, later)
   }
 
   prove every _, field in policy.fields {
-    if field.is_due(record.stage_of(field), record.history(), later) { is_reached(next, later) }
+    if field.is_due(record.stage_of(field), record.history(), record.date_of(field), later) {
+      is_reached(next, later)
+    }
   }
 
   due = policy.plan_record(record, later).reductions
@@ -309,8 +317,8 @@ pub fn next_time_is_exact(
   }
 }
 
-// Once the time is up for a source's stage, no run leaves an unheld field in a stage that reveals
-// it, or in one before that, whatever `coarsen` does.
+// Once the time is up for a source's stage, by a copy's date, no run leaves that copy unheld in a
+// stage that reveals it, or in one before that, whatever `coarsen` does.
 pub fn no_copy_outlasts_its_sources_time(
   policy: Policy,
   edit record: Record<Text>,
@@ -321,7 +329,13 @@ pub fn no_copy_outlasts_its_sources_time(
     every _, derived in policy.fields {
       every index, stage in derived.stages {
         every source in stage.reveals {
-          if is_time_up(policy.fields, source, (old record).history(), now) {
+          if is_time_up(
+            policy.fields,
+            source,
+            (old record).history(),
+            (old record).date_of(derived),
+            now,
+          ) {
             record.stage_of(derived) > index or is_under_hold(derived, old record, now)
           }
         }
@@ -347,7 +361,13 @@ pub fn no_copy_outlives_its_source(
         if has_detail(policy, old record, source) and not has_detail(policy, record, source) {
           record.stage_of(derived) > index
             or (fails
-              and not is_time_up(policy.fields, source, (old record).history(), now)
+              and not is_time_up(
+                policy.fields,
+                source,
+                (old record).history(),
+                (old record).date_of(policy.fields[source.field]),
+                now,
+              )
               and policy.is_stuck_copy(policy.fields[source.field], old record, now, coarsen))
         }
       }
@@ -355,6 +375,23 @@ pub fn no_copy_outlives_its_source(
   }
 
   _ = policy.age(edit record, now, coarsen)
+}
+
+// Whether a value with this date, and an event that starts the limit for it, had both come by `at`.
+spec fn has_started(limit: Limit, record: Record<Text>, date: Moment?, at: Moment) -> Bool {
+  (date else at) <= at
+    and any event in record.events { event.name == limit.after and event.at <= at }
+}
+
+spec fn has_had_full_length(
+  limit: Limit,
+  record: Record<Text>,
+  date: Moment?,
+  now: Moment,
+) -> Bool {
+  any start: Moment {
+    has_started(limit, record, date, start) and start <= now and now - start >= limit.keep
+  }
 }
 
 spec fn has_detail(policy: Policy, record: Record<Text>, source: Source) -> Bool {
@@ -370,7 +407,8 @@ spec fn is_under_hold(field: Field, record: Record<Text>, at: Moment) -> Bool {
   }
 }
 
-// Whether a field of `aged`, if it's still there, has the value that comes from coarsening `start`.
+// Whether a field of `aged`, if it's still there, has the value that comes from coarsening `start`,
+// and the same date.
 spec fn is_on_the_way(
   field: Field,
   start: Record<Text>,
@@ -379,6 +417,7 @@ spec fn is_on_the_way(
 ) -> Bool {
   kept = aged.fields.get(field.name) else return true
   value_at(field, start, aged.stage_of(field), coarsen) == kept.value
+    and kept.date == start.date_of(field)
 }
 
 // Stopping on the way makes no difference to the values that follow.

@@ -4,8 +4,9 @@ import ./holds {
   after_free_time, are_over, free_time, free_time_between, is_reached, no_less_free_time,
 }
 
-// The limit's clock starts at the first event that's named `after`, and the limit expires once the
-// clock has run for `keep`. Until then, each event in `restarted_by` sets the clock back to zero.
+// The limit's clock starts at the first event that's named `after`, or at the value's date if
+// that's later. The limit expires once the clock has run for `keep`. Until then, each event in
+// `restarted_by` sets the clock back to zero.
 pub data Limit { keep: Duration, after: Text, restarted_by: List<Text> = [] }
 
 Limit is Shown {
@@ -16,24 +17,24 @@ Limit is Shown {
   }
 }
 
-// Returns when the limit expires, or none if it never does. The holds in `paused_by` stop its
-// clock.
+// Returns when the limit expires for a value with this date, or none if it never does. The holds in
+// `paused_by` stop its clock.
 //
 // This doesn't depend on when anyone looks. A restart that comes after the expiry is too late, even
 // if no run has happened in between, and that's what makes a late run agree with punctual ones.
-internal fn Limit.expiry(self, history: History, paused_by: [Text]) -> Moment? {
+internal fn Limit.expiry(self, history: History, date: Moment?, paused_by: [Text]) -> Moment? {
   claim every at: Moment {
-    is_reached(result, at) == @has_expired(history, paused_by, at)
+    is_reached(result, at) == @has_expired(history, date, paused_by, at)
   }
 
   start = try history.events.first_where(event => event.name == @after)
-  var zero = start.at, holds_done: Size = 0
+  var zero = max(start.at, date else start.at), holds_done: Size = 0
   for event in history.events {
     // Holds that ended before the clock was last at zero needn't be looked at again.
     invariant are_over(history.holds, paused_by, holds_done, zero)
     invariant every from: Moment {
       every to: Moment {
-        if @is_used_up(history, paused_by, from, to) { zero <= from }
+        if @is_used_up(history, date, paused_by, from, to) { zero <= from }
       }
     }
 
@@ -41,13 +42,13 @@ internal fn Limit.expiry(self, history: History, paused_by: [Text]) -> Moment? {
     elapsed = free_time_between(history.holds, paused_by, zero, event.at, edit holds_done)
     if elapsed >= @keep { break }
 
-    proof none_is_quicker(self, history, paused_by, zero)
+    proof none_is_quicker(self, history, date, paused_by, zero)
     zero = event.at
   }
 
   end = after_free_time(history.holds, paused_by, zero, @keep)
-  proof none_is_quicker(self, history, paused_by, zero)
-  prove if end is some(moment) { @is_used_up(history, paused_by, zero, moment) }
+  proof none_is_quicker(self, history, date, paused_by, zero)
+  prove if end is some(moment) { @is_used_up(history, date, paused_by, zero, moment) }
   end
 }
 
@@ -72,22 +73,29 @@ internal spec fn Limit.is_within(self, other: Limit) -> Bool {
     and every event in @restarted_by { @keep == 0s or other.restarted_by.has(event) }
 }
 
-internal spec fn Limit.has_expired(self, history: History, paused_by: [Text], at: Moment) -> Bool {
+internal spec fn Limit.has_expired(
+  self,
+  history: History,
+  date: Moment?,
+  paused_by: [Text],
+  at: Moment,
+) -> Bool {
   any from: Moment {
-    any to: Moment { to <= at and @is_used_up(history, paused_by, from, to) }
+    any to: Moment { to <= at and @is_used_up(history, date, paused_by, from, to) }
   }
 }
 
-// Whether the time from `from` to `to` uses up the limit: the clock had been started, nothing
-// restarted it in between, and it ran for long enough.
+// Whether the time from `from` to `to` uses up the limit: the value had been collected, the clock
+// had been started, nothing restarted it in between, and it ran for long enough.
 internal spec fn Limit.is_used_up(
   self,
   history: History,
+  date: Moment?,
   paused_by: [Text],
   from: Moment,
   to: Moment,
 ) -> Bool {
-  from <= to
+  (date else from) <= from <= to
     and (any event in history.events { event.name == @after and event.at <= from })
     and (every event in history.events {
       not (@restarted_by.has(event.name) and from < event.at < to)
@@ -96,10 +104,16 @@ internal spec fn Limit.is_used_up(
 }
 
 // A stretch that begins after `zero` uses the limit up no sooner than one that begins there.
-proof fn none_is_quicker(limit: Limit, history: History, paused_by: [Text], zero: Moment) {
+proof fn none_is_quicker(
+  limit: Limit,
+  history: History,
+  date: Moment?,
+  paused_by: [Text],
+  zero: Moment,
+) {
   claim every from: Moment {
     every to: Moment {
-      if zero <= from and limit.is_used_up(history, paused_by, from, to) {
+      if zero <= from and limit.is_used_up(history, date, paused_by, from, to) {
         free_time(history.holds, paused_by, zero, to) >= limit.keep.micros()
       }
     }
@@ -115,15 +129,24 @@ internal proof fn stricter_expires_first(
   lax: Limit,
   kinds: [Text],
   history: History,
+  date: Moment?,
   at: Moment,
 ) {
   require strict.is_within(lax), every kind in fewer_kinds { kinds.has(kind) }
-  claim if lax.has_expired(history, kinds, at) { strict.has_expired(history, fewer_kinds, at) }
+  claim if lax.has_expired(history, date, kinds, at) {
+    strict.has_expired(history, date, fewer_kinds, at)
+  }
 
   prove every from: Moment {
     every to: Moment {
-      if lax.is_used_up(history, kinds, from, to) {
-        strict.is_used_up(history, fewer_kinds, from, if strict.keep == 0s { from } else { to })
+      if lax.is_used_up(history, date, kinds, from, to) {
+        strict.is_used_up(
+          history,
+          date,
+          fewer_kinds,
+          from,
+          if strict.keep == 0s { from } else { to },
+        )
       }
     }
   } by {

@@ -1,11 +1,16 @@
-import ./examples { day, event, hold }
+import ./examples { day, event, hold, last_moment }
 import ./history { Event }
 import ./holds { Hold }
 
 // Thirty days after delivery. A complaint restarts the clock, and a dispute pauses it.
-fn expiry(events: [Event], holds: [Hold] = [], keep: Duration = 24h * 30) -> Moment? {
+fn expiry(
+  events: [Event],
+  holds: [Hold] = [],
+  keep: Duration = 24h * 30,
+  date: Moment? = none,
+) -> Moment? {
   limit = Limit { keep, after: "delivered", restarted_by: ["complaint"] }
-  limit.expiry(History(events, holds), ["dispute"])
+  limit.expiry(History(events, holds), date, ["dispute"])
 }
 
 test "a clock starts at its first event, in whatever order they're listed" {
@@ -42,7 +47,27 @@ test "a clock that's started or restarted during a pause waits at zero" {
 test "one event can both start and restart a clock" {
   limit = Limit { keep: 48h, after: "login", restarted_by: ["login"] }
   history = History([event("login", 0), event("login", 1), event("login", 9)], [])
-  expect limit.expiry(history, []) == day(3)
+  expect limit.expiry(history, none, []) == day(3)
+}
+
+test "a dated value's clock starts at the first event or at the date, whichever is later" {
+  deliveries = [event("delivered", 10), event("delivered", 25)]
+  expect expiry(deliveries, date: day(each(-1_000_000, 9, 10))) == day(40)
+  expect expiry(deliveries, date: day(10) + 1us) == day(40) + 1us
+  expect expiry(deliveries, date: day(20)) == day(50)
+  expect expiry(deliveries, date: day(1_000_000)) == day(1_000_030)
+  expect expiry(deliveries, date: last_moment()) is none
+}
+
+test "a date alone doesn't start a clock" {
+  expect expiry([event("complaint", 10)], date: day(5)) is none
+}
+
+test "restarts and pauses count only from the date on" {
+  events = [event("delivered", 0), event("complaint", 95)]
+  expect expiry(events, date: day(100)) == day(130)
+  expect expiry(events, date: day(90)) == day(125)
+  expect expiry(events, [hold("dispute", 90, 110)], date: day(100)) == day(140)
 }
 
 test "a long history is handled quickly" {

@@ -140,7 +140,7 @@ pub fn Policy.plan_record<Value: Owned>(self, record: Record<Value>, now: Moment
 
     field = @fields.get(name) else refuse(record.id, :unknown_field(name))
     current = field.find_stage(kept.stage) else refuse(record.id, :unknown_stage(name, kept.stage))
-    review = field.review(current, history, now)
+    review = field.review(current, history, kept.date, now)
     plan.next = earlier(plan.next, review.next)
     if review.stage > current {
       plan.reductions.push(reduction(record.id, field, current, review.stage))
@@ -207,7 +207,7 @@ internal spec fn Policy.is_called_for<Value: Owned>(
   reduction.record == record.id
     and from == record.stage_of(field)
     and from < to
-    and to == field.stage_due(from, history, now)
+    and to == field.stage_due(from, history, record.date_of(field), now)
     and (reduction.to is none) == (to == field.stages.size)
     and if reduction.to is none {
       reduction.via.is_empty()
@@ -233,7 +233,7 @@ internal spec fn Plan.attends_to<Value: Owned>(
   history: History,
   now: Moment,
 ) -> Bool {
-  (not field.is_due(record.stage_of(field), history, now)
+  (not field.is_due(record.stage_of(field), history, record.date_of(field), now)
       or any each in @reductions { each.record == record.id and each.field == field.name })
     and every later: Moment {
       if now <= later and is_due_again(field, record, history, now, later) {
@@ -250,5 +250,6 @@ internal spec fn is_due_again<Value: Owned>(
   now: Moment,
   later: Moment,
 ) -> Bool {
-  field.is_due(field.stage_due(record.stage_of(field), history, now), history, later)
+  date = record.date_of(field)
+  field.is_due(field.stage_due(record.stage_of(field), history, date, now), history, date, later)
 }

@@ -4,7 +4,10 @@ import ./history { Event, History }
 import ./holds { Hold }
 
 // A field's value, and the name of the stage that it's been reduced to.
-pub data Kept<Value: Owned> { stage: Text, value: Value }
+//
+// `date` is when the value was collected, and no limit counts time from before it. Coarsening keeps
+// the date. An undated value counts as older than any dated one.
+pub data Kept<Value: Owned> { stage: Text, value: Value, date: Moment? = none }
 
 // A field that has been removed, or was never collected, is left out of `fields`. The events and
 // holds are the record's whole history, including holds that were released, in any order.
@@ -24,4 +27,9 @@ internal fn Record.history(self) -> History {
 // The position of a field's stage in this record, or the number of its stages if it's absent.
 internal spec fn Record.stage_of(self, field: Field) -> Size {
   if @fields.get(field.name) is some(kept) { field.position(kept.stage) } else { field.stages.size }
+}
+
+// The date of a field's value in this record, which is none if it's undated or absent.
+internal spec fn Record.date_of(self, field: Field) -> Moment? {
+  if @fields.get(field.name) is some(kept) { kept.date } else { none }
 }

@@ -23,12 +23,16 @@ fn is_held(field: Field, record: Record<Text>, today: Int) -> Bool {
   is_under(field.held_by + field.paused_by, record.holds, day(today))
 }
 
-// Says for each day whether the limit has expired.
-fn expired_by_day(limit: Limit, field: Field, record: Record<Text>) -> List<Bool> {
-  var timer = Timer.idle, answers = List<Bool>()
+fn date_in(record: Record<Text>, name: Str) -> Moment? { (try record.fields.get(name)).date }
+
+// Says for each day whether the limit has expired, for a value with the given date.
+fn expired_by_day(limit: Limit, field: Field, record: Record<Text>, date: Moment?) -> List<Bool> {
+  var timer = Timer.idle, has_event = false, has_value = date is none, answers = List<Bool>()
   for today in 0..=last_day {
     happened = record.events.filter(event => event.at == day(today)).map(event => event.name)
-    if timer is :idle and happened.has(limit.after) { timer = :running(0s) }
+    if date == day(today) { has_value = true }
+    if happened.has(limit.after) { has_event = true }
+    if timer is :idle and has_event and has_value { timer = :running(0s) }
     if timer is :running(before) {
       elapsed = if happened.any(name => limit.restarted_by.has(name)) { 0s } else { before }
       step = if is_under(field.paused_by, record.holds, day(today)) { 0s } else { 24h }
@@ -53,7 +57,7 @@ fn stage_by_day(field: Field, record: Record<Text>) -> List<Int> {
   var stages = List.filled(last_day + 1, first_stage(field, record))
   for index, stage in field.stages {
     for limit in stage.limits {
-      for today, is_expired in expired_by_day(limit, field, record) {
+      for today, is_expired in expired_by_day(limit, field, record, date_in(record, field.name)) {
         if not is_expired or is_held(field, record, today) { continue }
         for later in today..=last_day { stages[later] = max(stages[later], index + 1) }
       }
@@ -70,11 +74,17 @@ fn stage_after_late_run(field: Field, record: Record<Text>, today: Int) -> Int {
 }
 
 // Whether a limit that ends the source's stage has expired, whether or not the source is held.
-fn is_time_up(policy: Policy, source: Source, record: Record<Text>, today: Int) -> Bool {
+fn is_time_up(
+  policy: Policy,
+  source: Source,
+  record: Record<Text>,
+  date: Moment?,
+  today: Int,
+) -> Bool {
   origin = policy.fields[source.field]
   from = source.stage.to_int() else panic("not a position")
   origin.stages[from..].any(stage => {
-    stage.limits.any(limit => expired_by_day(limit, origin, record)[today])
+    stage.limits.any(limit => expired_by_day(limit, origin, record, date)[today])
   })
 }
 
@@ -87,7 +97,7 @@ fn kept_at(field: Field, record: Record<Text>, stage: Int) -> Kept<Text>? {
   var value = record.fields[field.name].value
   for passed in first_stage(field, record) + 1..=stage { value.add(" {field.name}:{passed}") }
 
-  Kept { stage: "{stage}", value }
+  Kept { stage: "{stage}", value, date: date_in(record, field.name) }
 }
 
 fn expected_reduction(field: Field, record: Record<Text>, today: Int) -> Reduction? {
@@ -164,7 +174,11 @@ fn random_policy(edit rng: random.Rng) -> Policy {
   }
 }
 
-// Every field is present, and in its first stage.
+fn random_date(edit rng: random.Rng) -> Moment? {
+  if rng.below(3) == 0 { none } else { day(rng.below(busy_days)) }
+}
+
+// Every field is present, in its first stage and undated.
 fn fresh_record(edit rng: random.Rng, policy: Policy) -> Record<Text> {
   var record = Record<Text> { id: "r", fields: Map() }
   for name, _ in policy.fields { record.fields[name] = Kept { stage: "0", value: "0" } }
@@ -181,7 +195,8 @@ fn fresh_record(edit rng: random.Rng, policy: Policy) -> Record<Text> {
   record
 }
 
-// The fields come in any order, and each may be in any stage or absent. Ids are often repeated.
+// The fields come in any order, and each may be in any stage or absent. Ids are often repeated. In
+// some records, nothing is dated.
 fn random_record(edit rng: random.Rng, policy: Policy) -> Record<Text> {
   var record = fresh_record(edit rng, policy), names = policy.fields.keys()
   record.id = any_of(edit rng, ["r", "s", "t"])
@@ -193,6 +208,10 @@ fn random_record(edit rng: random.Rng, policy: Policy) -> Record<Text> {
     if stage < count {
       record.fields[name] = Kept { stage: "{stage}", value: "{rng.below(1000)}" }
     }
+  }
+
+  if rng.below(4) > 0 {
+    for name in record.fields.keys() { record.fields[name].date = random_date(edit rng) }
   }
 
   record
@@ -272,7 +291,7 @@ fn expect_best_effort(
       if not is_held(field, start, today) {
         stuck.push(name)
         revealed = field.stages[stage..].flat_map(each => each.reveals)
-        if revealed.any(source => is_time_up(policy, source, start, today)) {
+        if revealed.any(source => is_time_up(policy, source, start, date_in(start, name), today)) {
           stage = field.stages.size
         }
       }
@@ -354,7 +373,9 @@ test "a plan is refused for the first record that has a problem or repeats an id
 }
 
 fn without_values(record: Record<Text>) -> Record<()> {
-  fields = record.fields.map((name, kept) => (name, Kept { stage: kept.stage, value: () }))
+  fields = record.fields.map(
+    (name, kept) => (name, Kept { stage: kept.stage, value: (), date: kept.date })
+  )
   Record { id: record.id, fields: Map.of_pairs(fields), events: record.events, holds: record.holds }
 }
 

@@ -182,3 +182,13 @@ test "a caller who makes a plan's reductions can have age remove the stuck copie
     .age(edit record, day(30), (_, stage, _) => fail CannotMake { stage }) fails CannotMake { .. }
   expect contents(record) == ["address (town): town"]
 }
+
+test "a source's time is judged from the stuck copy's date" {
+  var record = fresh(shop())
+  record.fields["location"].date = day(5)
+  record.fields["address"].date = day(25)
+  expect run(shop(), edit record, day(35) - 1us) fails CannotMake { stage: "region" }
+  expect record.fields.has("location")
+  expect run(shop(), edit record, day(35)) fails CannotMake { stage: "region" }
+  expect contents(record) == ["address (exact): exact"]
+}
