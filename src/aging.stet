@@ -2,7 +2,6 @@
 part of policy
 
 import ./copies { gives_away, reveals_expired_source }
-import ./records { Kept }
 
 // Brings a record up to date, and returns what was done and when to look again.
 //

@@ -5,8 +5,9 @@
 // link of the chain ends no later than the one before it.
 import ./fields { Field, Source }
 import ./history { History }
-import ./limits { Limit, stricter_expires_first }
+import ./limits { Limit, is_as_old, stricter_expires_first }
 import ./problems { PolicyProblem }
+import ./records { Record, is_later }
 
 internal fn copy_problems(fields: Map<Text, Field>) -> List<PolicyProblem> {
   claim result.is_empty() == every _, derived in fields { is_tied_to_its_sources(fields, derived) }
@@ -96,6 +97,26 @@ fn hold_problems(derived: Field, origin: Field) -> List<PolicyProblem> {
   problems
 }
 
+// Returns a source of `derived` that the record has, and that's older than `date`. A copy with that
+// date would outlive it.
+internal fn older_source<Value: Owned>(
+  derived: Field,
+  date: Moment?,
+  record: Record<Value>,
+) -> Text? {
+  claim (result is none) == is_as_old_as_its_sources(derived, date, record)
+
+  for stage in derived.stages {
+    for source in stage.reveals {
+      if record.fields.get(source.field) is some(kept) and is_later(date, kept.date) {
+        return source.field
+      }
+    }
+  }
+
+  none
+}
+
 // Whether a stage of `derived`, or any later one, reveals a source whose time is up. That's judged
 // from the copy's `date`, since the value that it was made from may have been replaced.
 internal fn reveals_expired_source(
@@ -119,6 +140,18 @@ internal fn reveals_expired_source(
 }
 
 // The claims are written in these terms.
+
+internal spec fn is_as_old_as_its_sources<Value: Owned>(
+  derived: Field,
+  date: Moment?,
+  record: Record<Value>,
+) -> Bool {
+  every stage in derived.stages {
+    every source in stage.reveals {
+      if record.fields.get(source.field) is some(kept) { is_as_old(date, kept.date) }
+    }
+  }
+}
 
 internal spec fn gives_away(
   fields: Map<Text, Field>,

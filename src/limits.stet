@@ -65,6 +65,11 @@ internal fn Limit.is_as_strict_as(self, other: Limit) -> Bool {
 
 // The claims are written in these terms.
 
+// Whether one date is no later than another, where none comes before every moment.
+internal spec fn is_as_old(date: Moment?, other: Moment?) -> Bool {
+  date is none or (date is some(first) and other is some(second) and first <= second)
+}
+
 // Whether a limit is from the same event as another, is no longer, and has no other restarts that
 // could matter.
 internal spec fn Limit.is_within(self, other: Limit) -> Bool {

@@ -1,11 +1,12 @@
 // Works out what's due for records, without changing them.
 part of policy
 
+import ./copies { is_as_old_as_its_sources, older_source }
 import ./fields { earlier }
 import ./history { History }
 import ./holds { is_reached }
 import ./problems { InvalidRecord, RecordProblem }
-import ./records { Record }
+import ./records { Kept, Record }
 
 // Takes one field of one record from the stage `from` to the stage `to`, or removes it if `to` is
 // none. A late run may coarsen a field by several stages, and `via` then lists those in between.
@@ -118,7 +119,10 @@ pub fn Policy.plan_record<Value: Owned>(self, record: Record<Value>, now: Moment
   history = record.history()
   var plan = Plan { reductions: [], next: none }
   for name, kept in record.fields {
-    invariant every done, each in record.fields { _rest.has(done) or @has_stage(done, each.stage) }
+    invariant every done, each in record.fields {
+      _rest.has(done) or @fits_field(record, done, each)
+    }
+
     invariant every each in plan.reductions { @is_called_for(each, record, history, now) }
     invariant plan.has_no_repeats() and every each in plan.reductions { not _rest.has(each.field) }
     invariant every each: Reduction {
@@ -140,6 +144,10 @@ pub fn Policy.plan_record<Value: Owned>(self, record: Record<Value>, now: Moment
 
     field = @fields.get(name) else refuse(record.id, :unknown_field(name))
     current = field.find_stage(kept.stage) else refuse(record.id, :unknown_stage(name, kept.stage))
+    if older_source(field, kept.date, record) is some(source) {
+      refuse(record.id, :later_than_source(name, source))
+    }
+
     review = field.review(current, history, kept.date, now)
     plan.next = earlier(plan.next, review.next)
     if review.stage > current {
@@ -179,9 +187,19 @@ fn refuse(record: Str, take problem: RecordProblem) -> never {
 
 // The claims are written in these terms.
 
-// Whether the policy knows every name in a record, and its holds make sense.
+// Whether the policy knows every name in a record, its holds make sense, and no copy in it is dated
+// later than a source.
 internal spec fn Policy.fits<Value: Owned>(self, record: Record<Value>) -> Bool {
-  @fits_history(record) and every name, kept in record.fields { @has_stage(name, kept.stage) }
+  @fits_history(record) and every name, kept in record.fields { @fits_field(record, name, kept) }
+}
+
+spec fn Policy.fits_field<Value: Owned>(
+  self,
+  record: Record<Value>,
+  name: Text,
+  kept: Kept<Value>,
+) -> Bool {
+  @has_stage(name, kept.stage) and is_as_old_as_its_sources(@fields[name], kept.date, record)
 }
 
 spec fn Policy.fits_history<Value: Owned>(self, record: Record<Value>) -> Bool {

@@ -1,5 +1,4 @@
 import ./examples { address, address_with_country, day, event, hold, order, phone, policy_of }
-import ./records { Kept }
 
 fn shop() -> Policy { policy_of([address_with_country(), phone()]) }
 

@@ -54,6 +54,7 @@ pub type RecordProblem =
   | unknown_hold(kind: Text)
   | backward_hold(kind: Text)
   | repeated_id
+  | later_than_source(field: Text, source: Text)
 
 InvalidRecord is Shown {
   fn text(self) -> Text { "record {@record}: {@problem}" }
@@ -68,6 +69,7 @@ RecordProblem is Shown {
       :unknown_hold(kind) => "the policy doesn't declare the hold {kind}"
       :backward_hold(kind) => "the hold {kind} ends before it begins"
       :repeated_id => "the id is repeated"
+      :later_than_source(field, source) => "{field} is dated later than its source {source}"
     }
   }
 }

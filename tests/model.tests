@@ -88,6 +88,23 @@ fn is_time_up(
   })
 }
 
+// Puts dates in order, with none first.
+fn rank(date: Moment?) -> Moment { date else day(-1) }
+
+fn sources_of(field: Field) -> List<Source> { field.stages.flat_map(stage => stage.reveals) }
+
+// Returns the first copy that's dated later than a source in the record, and that source.
+fn misdated(policy: Policy, record: Record<Text>) -> (Text, Text)? {
+  for name, kept in record.fields {
+    for source in sources_of(policy.fields[name]) {
+      origin = record.fields.get(source.field) else continue
+      if rank(kept.date) > rank(origin.date) { return (name, source.field) }
+    }
+  }
+
+  none
+}
+
 // A value records the arguments of every call that it's been through.
 fn coarsen(field: Str, stage: Str, value: Text) -> Text { "{value} {field}:{stage}" }
 
@@ -197,7 +214,7 @@ fn fresh_record(edit rng: random.Rng, policy: Policy) -> Record<Text> {
 
 // The fields come in any order, and each may be in any stage or absent. Ids are often repeated. In
 // some records, nothing is dated.
-fn random_record(edit rng: random.Rng, policy: Policy) -> Record<Text> {
+fn unchecked_record(edit rng: random.Rng, policy: Policy) -> Record<Text> {
   var record = fresh_record(edit rng, policy), names = policy.fields.keys()
   record.id = any_of(edit rng, ["r", "s", "t"])
   record.fields.clear()
@@ -212,6 +229,16 @@ fn random_record(edit rng: random.Rng, policy: Policy) -> Record<Text> {
 
   if rng.below(4) > 0 {
     for name in record.fields.keys() { record.fields[name].date = random_date(edit rng) }
+  }
+
+  record
+}
+
+// The same, with any copy that's too young given its source's date, so that the record is valid.
+fn random_record(edit rng: random.Rng, policy: Policy) -> Record<Text> {
+  var record = unchecked_record(edit rng, policy)
+  while misdated(policy, record) is some((name, source)) {
+    record.fields[name].date = date_in(record, source)
   }
 
   record
@@ -370,6 +397,19 @@ test "a plan is refused for the first record that has a problem or repeats an id
   var reported: Text? = none
   _ = policy.plan(records, day(rng.below(last_day))) catch e { reported = "{e}" }
   expect reported == expected
+}
+
+test "a record is refused, and left alone, just when a copy is dated later than a source" (
+  seed: u64,
+) {
+  var rng = random.new(seed)
+  policy = random_policy_with_copies(edit rng)
+  before = unchecked_record(edit rng, policy)
+  var record = copy before, reported: Text? = none
+  _ = policy.age(edit record, day(rng.below(last_day)), coarsen) catch e { reported = "{e}" }
+  expect reported == misdated(policy, before)
+    .map(((name, source)) => "record {before.id}: {name} is dated later than its source {source}")
+  expect reported is none or record == before
 }
 
 fn without_values(record: Record<Text>) -> Record<()> {
