@@ -379,8 +379,11 @@ pub fn no_copy_outlives_its_source(
 
 // Whether a value with this date, and an event that starts the limit for it, had both come by `at`.
 spec fn has_started(limit: Limit, record: Record<Text>, date: Moment?, at: Moment) -> Bool {
-  (date else at) <= at
-    and any event in record.events { event.name == limit.after and event.at <= at }
+  (date else at) <= at and any event in record.events {
+    event.name == limit.after
+      and event.at <= at
+      and (not limit.waits or (date else event.at) <= event.at)
+  }
 }
 
 spec fn has_had_full_length(

@@ -7,13 +7,17 @@ import ./holds {
 // The limit's clock starts at the first event that's named `after`, or at the value's date if
 // that's later. The limit expires once the clock has run for `keep`. Until then, each event in
 // `restarted_by` sets the clock back to zero.
-pub data Limit { keep: Duration, after: Text, restarted_by: List<Text> = [] }
+//
+// A limit that `waits` ignores the starting events from before the value's date. So it never starts
+// unless there's a new one.
+pub data Limit { keep: Duration, after: Text, restarted_by: List<Text> = [], waits: Bool = false }
 
 Limit is Shown {
   fn text(self) -> Text {
     length = if @keep % 24h == 0s { (@keep / 24h).with_noun("day", "days") } else { "{@keep}" }
-    if @restarted_by.is_empty() { return "{length} after {@after}" }
-    "{length} after {@after}, restarted by {@restarted_by.join(" or ")}"
+    start = if @waits { "{@after} (waiting for a new one)" } else { @after }
+    if @restarted_by.is_empty() { return "{length} after {start}" }
+    "{length} after {start}, restarted by {@restarted_by.join(" or ")}"
   }
 }
 
@@ -27,7 +31,10 @@ internal fn Limit.expiry(self, history: History, date: Moment?, paused_by: [Text
     is_reached(result, at) == @has_expired(history, date, paused_by, at)
   }
 
-  start = try history.events.first_where(event => event.name == @after)
+  start = try history.events.first_where(event => {
+    event.name == @after and not (@waits and date is some(moment) and event.at < moment)
+  })
+
   var zero = max(start.at, date else start.at), holds_done: Size = 0
   for event in history.events {
     // Holds that ended before the clock was last at zero needn't be looked at again.
@@ -59,6 +66,7 @@ internal fn Limit.is_as_strict_as(self, other: Limit) -> Bool {
 
   // A limit of zero expires as it starts, so nothing can restart it.
   @after == other.after
+    and (other.waits or not @waits)
     and @keep <= other.keep
     and (@keep == 0s or @restarted_by.all(event => other.restarted_by.has(event)))
 }
@@ -70,10 +78,11 @@ internal spec fn is_as_old(date: Moment?, other: Moment?) -> Bool {
   date is none or (date is some(first) and other is some(second) and first <= second)
 }
 
-// Whether a limit is from the same event as another, is no longer, and has no other restarts that
-// could matter.
+// Whether a limit is from the same event as another, waits only if that one does, is no longer, and
+// has no other restarts that could matter.
 internal spec fn Limit.is_within(self, other: Limit) -> Bool {
   @after == other.after
+    and (other.waits or not @waits)
     and @keep <= other.keep
     and every event in @restarted_by { @keep == 0s or other.restarted_by.has(event) }
 }
@@ -101,7 +110,9 @@ internal spec fn Limit.is_used_up(
   to: Moment,
 ) -> Bool {
   (date else from) <= from <= to
-    and (any event in history.events { event.name == @after and event.at <= from })
+    and (any event in history.events {
+      event.name == @after and event.at <= from and (not @waits or is_as_old(date, event.at))
+    })
     and (every event in history.events {
       not (@restarted_by.has(event.name) and from < event.at < to)
     })

@@ -70,6 +70,15 @@ test "restarts and pauses count only from the date on" {
   expect expiry(events, [hold("dispute", 90, 110)], date: day(100)) == day(140)
 }
 
+test "a limit that waits starts at the first event at or after the date, if there is one" {
+  limit = Limit { keep: 48h, after: "login", waits: true }
+  history = History([event("login", 20), event("login", 0), event("login", 10)], [])
+  expect limit.expiry(history, none, []) == day(2)
+  expect limit.expiry(history, day(each(1, 10)), []) == day(12)
+  expect limit.expiry(history, day(10) + 1us, []) == day(22)
+  expect limit.expiry(history, day(20) + 1us, []) is none
+}
+
 test "a long history is handled quickly" {
   complaints = List.filled_by(100_000, number => event("complaint", number))
   disputes = List.filled_by(10_000, number => hold("dispute", number * 10, number * 10 + 1))
@@ -79,6 +88,11 @@ test "a long history is handled quickly" {
 test "a limit is shown in days only if it's a whole number of them" {
   expect "{Limit { keep: 48h, after: "login" }}" == "2 days after login"
   expect "{Limit { keep: 25h, after: "login" }}" == "90000s after login"
+}
+
+test "a limit that waits says so" {
+  expect "{Limit { keep: 48h, after: "login", restarted_by: ["call"], waits: true }}"
+    == "2 days after login (waiting for a new one), restarted by call"
 }
 
 test "a long history is handled quickly, even if each restart is only in time because of a pause" {

@@ -5,11 +5,13 @@ import ageout {
 
 const exact = Source { field: "address", stage: "exact" }
 const backstop = Limit { keep: days(90), after: "created" }
-const erasure = Limit { keep: 0s, after: "erasure" }
+const erasure = Limit { keep: 0s, after: "erasure", waits: true }
 
 fn day(number: Int) -> Moment { Moment.epoch() + days(number) }
 
-fn after_delivery(count: Int) -> Limit { Limit { keep: days(count), after: "delivered" } }
+fn after_delivery(count: Int) -> Limit {
+  Limit { keep: days(count), after: "delivered", waits: true }
+}
 
 fn address() -> Field {
   month = Limit { ..after_delivery(30), restarted_by: ["complaint"] }
@@ -87,4 +89,35 @@ test "a copy is valid alone, or beside a source that's no older" {
   record.fields["location"] = kept("point", each(some(5), some(0), none))
   if each(false, true) { record.fields["address"] = kept("exact", 5) }
   expect run(edit record, 10).reductions == []
+}
+
+fn verdict(fields: [Field]) -> Text {
+  _ = policy_of(fields) catch e { return "{e}" }
+  "accepted"
+}
+
+test "a limit that waits can't match a source's limit that doesn't" {
+  var source = address(), derived = location()
+  source.stages[0].limits[0].waits = false
+  expect verdict([source, location()])
+    == "location (point) can outlive address (exact), "
+      + "which ends 30 days after delivered, restarted by complaint"
+
+  derived.stages[0].limits[0].waits = false
+  expect verdict([address(), derived]) == "accepted"
+}
+
+test "a limit that waits doesn't cut short one that doesn't" {
+  (first_waits, last_waits) = (each(false, true), each(false, true))
+  stages: List<Stage> = [
+    Stage { name: "full", limits: [Limit { ..after_delivery(30), waits: first_waits }] },
+    Stage { name: "brief", limits: [Limit { ..after_delivery(10), waits: last_waits }] },
+  ]
+
+  expect verdict([address(), location(), Field { name: "note", stages, held_by: [] }])
+    == if last_waits and not first_waits {
+      "accepted"
+    } else {
+      "note (full) can't last as long as it says, since the later stage brief ends sooner"
+    }
 }

@@ -31,7 +31,7 @@ fn expired_by_day(limit: Limit, field: Field, record: Record<Text>, date: Moment
   for today in 0..=last_day {
     happened = record.events.filter(event => event.at == day(today)).map(event => event.name)
     if date == day(today) { has_value = true }
-    if happened.has(limit.after) { has_event = true }
+    if happened.has(limit.after) and (has_value or not limit.waits) { has_event = true }
     if timer is :idle and has_event and has_value { timer = :running(0s) }
     if timer is :running(before) {
       elapsed = if happened.any(name => limit.restarted_by.has(name)) { 0s } else { before }
@@ -161,6 +161,7 @@ fn random_limit(edit rng: random.Rng) -> Limit {
     keep: days(rng.below(8)),
     after: any_of(edit rng, event_names),
     restarted_by: some_of(edit rng, event_names),
+    waits: rng.below(2) == 0,
   }
 }
 
@@ -441,11 +442,12 @@ fn random_copy(edit rng: random.Rng, source: Field) -> Field {
   var derived = Field { ..source, name: "copy of {source.name}" }
   edit stage = derived.stages[rng.below(derived.stages.size)]
   stage.reveals = [Source { field: source.name, stage: "{rng.below(source.stages.size)}" }]
-  match rng.below(5) {
+  match rng.below(6) {
     0 => for edit limit in stage.limits { limit.keep = days(rng.below(8)) }
     1 => for edit limit in stage.limits { limit.restarted_by = some_of(edit rng, event_names) }
     2 => stage.limits = [random_limit(edit rng)]
     3 => derived.held_by = some_of(edit rng, hold_kinds)
+    4 => for edit limit in stage.limits { limit.waits = not limit.waits }
     else => derived.paused_by = some_of(edit rng, hold_kinds)
   }
 
@@ -472,7 +474,10 @@ test "in the model, an accepted copy never outlives its source" {
     policy = policy_of([source, derived]) else continue
     accepted += 1
     for _ in 0..10 {
-      record = fresh_record(edit rng, policy)
+      var record = fresh_record(edit rng, policy)
+      dates = [random_date(edit rng), random_date(edit rng)].sorted_by(date => rank(date))
+      record.fields[source.name].date = dates[1]
+      record.fields[derived.name].date = dates[rng.below(2)]
       (source_stages, derived_stages) =
         (stage_by_day(source, record), stage_by_day(derived, record))
       for index, stage in derived.stages {

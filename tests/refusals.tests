@@ -8,6 +8,7 @@ const hold_kinds: List<Text> = ["x", "y"]
 // Whether `limit` expires no later than `other`, as the README puts it.
 fn is_no_later(limit: Limit, other: Limit) -> Bool {
   if limit.after != other.after or limit.keep > other.keep { return false }
+  if limit.waits and not other.waits { return false }
   limit.keep == 0s or Set.of(other.restarted_by).has_all(Set.of(limit.restarted_by))
 }
 
@@ -105,6 +106,7 @@ fn random_limit(edit rng: random.Rng) -> Limit {
     keep: if is_mistake(edit rng) { 0s - keep } else { keep },
     after: name_from(edit rng, event_names),
     restarted_by: some_of(edit rng, event_names),
+    waits: rng.below(3) == 0,
   }
 }
 
