@@ -25,6 +25,8 @@ pub type Event = history.Event
 pub type Hold = holds.Hold
 pub type InvalidRecord = problems.InvalidRecord
 pub type RecordProblem = problems.RecordProblem
+pub type CannotStore = problems.CannotStore
+pub type StoreProblem = problems.StoreProblem
 
 pub type Plan = policy.Plan
 pub type Reduction = policy.Reduction

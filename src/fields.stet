@@ -32,6 +32,34 @@ internal fn Field.find_stage(self, name: Str) -> Size? {
 
 internal fn Field.heeds(self, kind: Text) -> Bool { @held_by.has(kind) or @paused_by.has(kind) }
 
+// Whether one named stage comes after another.
+internal fn Field.is_beyond(self, name: Text, other: Text) -> Bool {
+  proved require @position(name) < @stages.size and @position(other) < @stages.size
+  claim result == (@position(name) > @position(other))
+
+  stage = @find_stage(name) else panic("the record was checked")
+  stage > (@find_stage(other) else panic("the policy was checked"))
+}
+
+internal fn Field.is_free(self, history: History, now: Moment) -> Bool {
+  claim result == not @is_held(history, now)
+
+  first_free(history.holds, @held_by + @paused_by, now) == now
+}
+
+// Returns all that any of the field's stages reveals.
+internal fn Field.sources(self) -> List<Source> {
+  claim every source in result {
+    any stage in @stages { stage.reveals.has(source) }
+  }
+
+  claim every stage in @stages {
+    every source in stage.reveals { result.has(source) }
+  }
+
+  @stages.flat_map(stage => stage.reveals)
+}
+
 // Returns all the limits that can end a stage.
 internal fn Field.limits_on(self, stage: Size) -> List<Limit> {
   require stage <= @stages.size
@@ -178,6 +206,16 @@ internal spec fn Field.stage_due(
     @stage_due(current + 1, history, date, at)
   } else {
     current
+  }
+}
+
+internal spec fn Field.is_copy(self) -> Bool {
+  any stage in @stages { stage.reveals.size > 0 }
+}
+
+internal spec fn Field.is_copy_of(self, origin: Field) -> Bool {
+  any stage in @stages {
+    any source in stage.reveals { source.field == origin.name }
   }
 }
 

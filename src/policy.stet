@@ -1,5 +1,5 @@
 // A policy, and the checks that it has to pass before it can be used.
-part plans, aging
+part plans, aging, storing
 
 import ./copies { copy_problems, follows_its_sources, is_tied_to, is_tied_to_its_sources }
 import ./fields { Field, Stage }
@@ -12,6 +12,7 @@ pub type Policy {
   pub readonly fields: Map<Text, Field>,
 }
   claim every name, field in @fields { field.name == name and field.has_distinct_stages() }
+  claim every _, field in @fields { field.stages.size > 0 }
   claim every _, field in @fields { follows_its_sources(@fields, field) }
 
 // `events` and `holds` declare every name of an event and every kind of hold that a field or a

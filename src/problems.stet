@@ -1,4 +1,4 @@
-// Why a policy or a record is refused.
+// Why a policy, a record or a new value is refused.
 import ./fields { Source }
 import ./limits { Limit }
 
@@ -70,6 +70,34 @@ RecordProblem is Shown {
       :backward_hold(kind) => "the hold {kind} ends before it begins"
       :repeated_id => "the id is repeated"
       :later_than_source(field, source) => "{field} is dated later than its source {source}"
+    }
+  }
+}
+
+// Like InvalidRecord, it never holds a value.
+pub data CannotStore { record: Text, field: Text, problem: StoreProblem }
+
+pub type StoreProblem =
+  | unknown_field
+  | held
+  | source_absent(source: Source)
+  | source_reduced(source: Source)
+  | source_expired(source: Source)
+  | later_copy(field: Text)
+
+CannotStore is Shown {
+  fn text(self) -> Text { "record {@record}: can't store {@field}, since {@problem}" }
+}
+
+StoreProblem is Shown {
+  fn text(self) -> Text {
+    match self {
+      :unknown_field => "the policy has no such field"
+      :held => "its present value is under a hold"
+      :source_absent(source) => "the record doesn't have its source {source.field}"
+      :source_reduced(source) => "its source {source.field} is past the stage {source.stage}"
+      :source_expired(source) => "the time is up for its source {source}"
+      :later_copy(field) => "its copy {field} would be dated later"
     }
   }
 }

@@ -1,6 +1,6 @@
 // A shop whose customers move, and come back after an erasure.
 import ageout {
-  Event, Field, InvalidRecord, Kept, Limit, Plan, Policy, Record, Source, Stage, days,
+  Event, Field, Hold, InvalidRecord, Kept, Limit, Plan, Policy, Record, Source, Stage, days,
 }
 
 const exact = Source { field: "address", stage: "exact" }
@@ -64,13 +64,31 @@ fn run(edit record: Record<Text>, today: Int, policy: Policy = shop()) -> Plan {
   policy.age(edit record, day(today), (_, stage, _) => "{stage}")
 }
 
+fn nothing_until(next: Int) -> Plan { Plan { reductions: [], next: day(next) } }
+
+// Stores a value that's named for the field's first stage.
+fn store(edit record: Record<Text>, name: Str, today: Int, policy: Policy = shop()) {
+  policy.store(edit record, name, policy.fields[name].stages[0].name, day(today))
+}
+
+// Returns the message with which storing is refused, having checked that nothing changed.
+fn refusal(record: Record<Text>, name: Str, today: Int, policy: Policy = shop()) -> Text {
+  var tried = copy record
+  policy.store(edit tried, name, "secret", day(today)) catch e {
+    expect tried == record
+    return "{e}"
+  }
+
+  "stored"
+}
+
 test "a copy that's dated later than its source makes a record invalid, in whatever stage" {
   var record = customer()
   record.fields["address"] = kept(each("exact", "town"), each(some(0), some(4), none))
   record.fields["location"] = kept(each("point", "region"), 5)
   before = record
-  refusal = InvalidRecord { record: "a", problem: :later_than_source("location", "address") }
-  expect "{refusal}" == "record a: location is dated later than its source address"
+  expect refusal(record, each("address", "location"), 10)
+    == "record a: location is dated later than its source address"
   expect shop().plan([record], day(10)) fails InvalidRecord {
     problem: :later_than_source("location", "address"),
     ..,
@@ -120,4 +138,151 @@ test "a limit that waits doesn't cut short one that doesn't" {
     } else {
       "note (full) can't last as long as it says, since the later stage brief ends sooner"
     }
+}
+
+test "a new address waits for its own delivery" {
+  var record = customer([("delivered", 0), ("delivered", 402)])
+  store(edit record, "address", 400)
+  expect run(edit record, 400) == nothing_until(432)
+  expect record.fields["address"] == kept("exact", 400)
+  expect run(edit record, 432).next == day(767)
+  expect record.fields["address"] == kept("town", 400)
+
+  record.fields["address"] = kept("exact", none)
+  _ = run(edit record, 400)
+  expect record.fields.is_empty()
+}
+
+test "without a new delivery, only the backstop ends a stage" {
+  var record = customer([("delivered", 0)])
+  store(edit record, "address", 400)
+  expect run(edit record, 400) == nothing_until(490)
+  expect run(edit record, 490).next is none
+  expect record.fields["address"] == kept("town", 400)
+}
+
+test "a customer can come back after an erasure, and be erased again at that very moment" {
+  var record = customer([("erasure", 100)])
+  store(edit record, "address", 200)
+  expect run(edit record, 200) == nothing_until(290)
+
+  record.events.push(Event { name: "erasure", at: day(200) })
+  _ = run(edit record, 200)
+  expect record.fields.is_empty()
+}
+
+test "an erasure that doesn't wait lets a new value be stored, and removes it at the next run" {
+  var fields = [address(), location()], record = customer([("erasure", 100)])
+  for edit field in fields {
+    for edit limit in field.stages[1].limits {
+      if limit.after == "erasure" { limit.waits = false }
+    }
+  }
+
+  store(edit record, "address", 200, policy_of(fields))
+  expect record.fields["address"] == kept("exact", 200)
+  _ = run(edit record, 200, policy_of(fields))
+  expect record.fields.is_empty()
+}
+
+test "an empty field can be filled under a hold, and its clocks are paused and restarted" {
+  var record = customer([("delivered", 0), ("delivered", 402), ("complaint", 401)])
+  record.holds.push(Hold { kind: "audit", from: day(390), until: day(410) })
+  store(edit record, "address", 400)
+  expect run(edit record, 400) == nothing_until(440)
+
+  record.events.push(Event { name: "complaint", at: day(420) })
+  expect run(edit record, 400) == nothing_until(450)
+}
+
+test "a held value can't be replaced until its release" {
+  var record = customer([("delivered", 0)])
+  record.fields["address"] = kept("exact", 0)
+  record.holds.push(Hold { kind: each("lawsuit", "audit"), from: day(10), until: day(50) })
+  expect refusal(record, "address", 9) == "stored"
+  expect refusal(record, "address", each(10, 49))
+    == "record a: can't store address, since its present value is under a hold"
+
+  store(edit record, "address", 50)
+  expect run(edit record, 50) == nothing_until(140)
+  expect record.fields["address"] == kept("exact", 50)
+}
+
+// The address is dated day 0, and the delivery is on day 2.
+fn delivered_to() -> Record<Text> {
+  var record = customer([("delivered", 2)])
+  record.fields["address"] = kept("exact", 0)
+  record
+}
+
+test "a copy takes its source's date, however late it's stored" {
+  (stored, coarsened) = each((15, 22), (31, 31))
+  var record = delivered_to()
+  store(edit record, "location", stored)
+  expect record.fields["location"] == kept("point", 0)
+  expect run(edit record, 21) == nothing_until(22)
+  _ = run(edit record, coarsened)
+  expect record.fields["location"] == kept("region", 0)
+}
+
+test "a copy of an undated value is undated" {
+  var record = delivered_to()
+  record.fields["address"].date = none
+  store(edit record, "location", 15)
+  expect record.fields["location"] == kept("point", none)
+}
+
+test "a copy can't be made once its source's time is up, even if a hold keeps the source" {
+  var record = delivered_to()
+  if each(false, true) { record.holds.push(Hold { kind: "lawsuit", from: day(10) }) }
+  expect refusal(record, "location", 32)
+    == "record a: can't store location, since the time is up for its source address (exact)"
+}
+
+test "a copy can't be made of detail that the record doesn't have" {
+  var record = customer([("delivered", 2)])
+  expect refusal(record, "location", 15)
+    == "record a: can't store location, since the record doesn't have its source address"
+
+  record.fields["address"] = kept("town", 0)
+  expect refusal(record, "location", 15)
+    == "record a: can't store location, since its source address is past the stage exact"
+}
+
+data Stuck {}
+
+test "a stuck copy goes with the value that it was made from, though that has been replaced" {
+  var record = customer([("delivered", 0)])
+  record.fields["address"] = kept("exact", 0)
+  record.fields["location"] = kept("point", 0)
+  store(edit record, "address", 25)
+  expect shop().age(edit record, day(29), (_, _, _) => fail Stuck {}) fails Stuck {}
+  expect record.fields.values() == [kept("exact", 25), kept("point", 0)]
+  expect shop().age(edit record, day(30), (_, _, _) => fail Stuck {}) fails Stuck {}
+  expect record.fields.values() == [kept("exact", 25)]
+  expect shop().age(edit record, day(31), (_, _, _) => fail Stuck {}) == nothing_until(115)
+}
+
+test "a source can't be given a date before its copy's" {
+  var record = customer()
+  record.fields["location"] = kept("point", 5)
+  if each(false, true) { record.fields["address"] = kept("exact", 5) }
+  expect refusal(record, "address", 3)
+    == "record a: can't store address, since its copy location would be dated later"
+  expect refusal(record, "address", 5) == "stored"
+}
+
+test "a field has to be in the policy" {
+  expect refusal(customer(), "email", 0)
+    == "record a: can't store email, since the policy has no such field"
+}
+
+test "a copy of several sources takes the earliest date" {
+  phone = Field { name: "phone", stages: [Stage { name: "full", limits: [backstop] }], held_by: [] }
+  var derived = location(), record = customer()
+  derived.stages[0].reveals.insert(each(0, 1), Source { field: "phone", stage: "full" })
+  record.fields["address"] = kept("exact", 5)
+  record.fields["phone"] = kept("full", 3)
+  store(edit record, "location", 10, policy_of([address(), derived, phone]))
+  expect record.fields["location"] == kept("point", 3)
 }

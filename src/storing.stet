@@ -1,0 +1,179 @@
+// Puts a new value in a field of a record, with the date from which it ages.
+part of policy
+
+import ./copies { is_time_up }
+import ./fields { Source }
+import ./limits { is_as_old }
+import ./problems { CannotStore, StoreProblem }
+import ./records { is_later }
+
+// Stores a value in the first stage of the named field, in place of whatever was there, and dates
+// it `now`. A copy takes the earliest of its sources' dates instead, so it may be undated.
+//
+// It reduces nothing, even if the value is due at once, so run the record afterward. It's refused
+// if it would replace a held value, leave the record invalid, or copy detail that's gone or whose
+// time is up. A refusal changes nothing.
+pub fn Policy.store<Value: Owned>(
+  self,
+  edit record: Record<Value>,
+  name: Str,
+  take value: Value,
+  now: Moment,
+) fails InvalidRecord | CannotStore {
+  spec before = old record
+
+  claim never panics
+  claim terminates
+  claim succeeds == (@fields.get(name) is some(field) and @may_store(field, before, now))
+  claim (fails InvalidRecord) == (@fields.has(name) and not @fits(before))
+  claim if fails { identical(record, before) } else { @fits(record) }
+  claim identical(record, Record { ..before, fields: record.fields })
+  claim every other: Text {
+    other == name or identical(record.fields.get(other), before.fields.get(other))
+  }
+
+  claim if succeeds {
+    record.fields.get(name) is some(kept)
+      and kept.stage == @fields[name].stages[0].name
+      and identical(kept.value, old value)
+      and is_date_for(@fields[name], before, now, kept.date)
+  }
+
+  field = @fields.get(name) else decline(record.id, name, :unknown_field)
+
+  // Only a valid record can be planned.
+  _ = @plan_record(record, now)
+  if record.fields.has(name) and not field.is_free(record.history(), now) {
+    decline(record.id, name, :held)
+  }
+
+  date = @date_for(field, record, now)
+  if @later_copy(field, date, record) is some(other) {
+    decline(record.id, name, :later_copy(other))
+  }
+
+  record.fields[name] = Kept { stage: field.stages[0].name, value, date }
+}
+
+// Returns the date for a value that's stored now. Fails if it's a copy that can't be made.
+fn Policy.date_for<Value: Owned>(self, field: Field, record: Record<Value>, now: Moment) -> Moment?
+    fails CannotStore {
+  proved require @fits(record) and follows_its_sources(@fields, field)
+  claim succeeds == @has_its_sources(field, record, now)
+  claim if succeeds { is_date_for(field, record, now, result) }
+
+  sources = field.sources()
+  history = record.history()
+  var date: Moment? = now
+  for index, source in sources {
+    invariant every i in 0..index {
+      @can_copy(sources[i], record, now) and is_as_old(date, record.fields[sources[i].field].date)
+    }
+
+    invariant if index == 0 {
+      date == now
+    } else {
+      any i in 0..index { date == record.fields[sources[i].field].date }
+    }
+
+    kept =
+      record.fields.get(source.field) else decline(record.id, field.name, :source_absent(source))
+    origin = @fields[source.field]
+    if origin.is_beyond(kept.stage, source.stage) {
+      decline(record.id, field.name, :source_reduced(source))
+    }
+
+    if origin.has_run_out(source.stage, history, kept.date, now) {
+      decline(record.id, field.name, :source_expired(source))
+    }
+
+    if index == 0 or is_later(date, kept.date) { date = kept.date }
+  }
+
+  date
+}
+
+// Returns another field of the record that's a copy of this one, and is dated later than `date`.
+fn Policy.later_copy<Value: Owned>(
+  self,
+  field: Field,
+  date: Moment?,
+  record: Record<Value>,
+) -> Text? {
+  proved require @fits(record)
+  claim (result is none) == every name, kept in record.fields {
+    if name != field.name and @fields[name].is_copy_of(field) { is_as_old(kept.date, date) }
+  }
+
+  for name, kept in record.fields {
+    if name == field.name or not is_later(kept.date, date) { continue }
+    if @fields[name].sources().any(source => source.field == field.name) { return name }
+  }
+
+  none
+}
+
+fn decline(record: Str, field: Str, take problem: StoreProblem) -> never {
+  fail CannotStore { record, field, problem }
+}
+
+// The claims are written in these terms.
+
+spec fn Policy.may_store<Value: Owned>(
+  self,
+  field: Field,
+  record: Record<Value>,
+  now: Moment,
+) -> Bool {
+  @fits(record)
+    and not (record.fields.has(field.name) and field.is_held(record.history(), now))
+    and @has_its_sources(field, record, now)
+    and every name, kept in record.fields {
+      if name != field.name and @fields[name].is_copy_of(field) {
+        if field.is_copy() {
+          is_as_old_as_its_sources(field, kept.date, record)
+        } else {
+          is_as_old(kept.date, now)
+        }
+      }
+    }
+}
+
+spec fn Policy.has_its_sources<Value: Owned>(
+  self,
+  field: Field,
+  record: Record<Value>,
+  now: Moment,
+) -> Bool {
+  every stage in field.stages {
+    every source in stage.reveals { @can_copy(source, record, now) }
+  }
+}
+
+// Whether the record still has a source's detail, and its time isn't up by its own date.
+spec fn Policy.can_copy<Value: Owned>(
+  self,
+  source: Source,
+  record: Record<Value>,
+  now: Moment,
+) -> Bool {
+  origin = @fields.get(source.field) else return false
+  kept = record.fields.get(source.field) else return false
+  origin.position(kept.stage) <= origin.position(source.stage)
+    and not is_time_up(@fields, source, record.history(), kept.date, now)
+}
+
+// Whether a date is the moment of storing or, for a copy, the earliest of its sources' dates.
+spec fn is_date_for<Value: Owned>(
+  field: Field,
+  record: Record<Value>,
+  now: Moment,
+  date: Moment?,
+) -> Bool {
+  if not field.is_copy() { return date == now }
+  is_as_old_as_its_sources(field, date, record) and any stage in field.stages {
+    any source in stage.reveals {
+      record.fields.get(source.field) is some(kept) and kept.date == date
+    }
+  }
+}
