@@ -1,6 +1,7 @@
 // Compares the package with a model that lives through each day in turn, and never sees ahead.
 import ageout {
-  Event, Field, Hold, Kept, Limit, Plan, Policy, Record, Reduction, Source, Stage, days,
+  CannotStore, Event, Field, Hold, InvalidRecord, Kept, Limit, Plan, Policy, Record, Reduction,
+  Source, Stage, days,
 }
 import random
 
@@ -494,4 +495,135 @@ test "in the model, an accepted copy never outlives its source" {
 
   // The test would say little if nearly all were accepted, or nearly none.
   expect 200 < accepted < 500
+}
+
+// A policy with copies, of which the last may reveal more sources, in any stages, and even itself.
+fn random_policy_with_many_sources(edit rng: random.Rng) -> Policy {
+  var policy = random_policy_with_copies(edit rng)
+  for _ in 0..20 {
+    var fields = policy.fields.values().filter(field => field.name != "id")
+    origin = policy.fields[any_of(edit rng, policy.fields.keys())]
+    edit derived = fields[fields.size - 1]
+    edit stage = derived.stages[rng.below(derived.stages.size)]
+    stage.reveals.push(Source { field: origin.name, stage: "{rng.below(origin.stages.size)}" })
+    if rng.below(3) == 0 { policy = policy_of(fields) else policy }
+  }
+
+  policy
+}
+
+// The record that storing should leave, or else a word for the reason that it's refused.
+type Outcome = stored(Record<Text>) | refused(Text)
+
+fn expected_store(policy: Policy, record: Record<Text>, name: Str, today: Int) -> Outcome {
+  field = policy.fields.get(name) else return :refused("unknown")
+  if misdated(policy, record) is not none { return :refused("invalid") }
+  if record.fields.has(name) and is_held(field, record, today) { return :refused("held") }
+
+  var dates = List<Moment?>()
+  for source in sources_of(field) {
+    kept = record.fields.get(source.field) else return :refused("absent {source}")
+    if kept.stage > source.stage { return :refused("reduced {source}") }
+    if is_time_up(policy, source, record, kept.date, today) { return :refused("expired {source}") }
+    dates.push(kept.date)
+  }
+
+  if dates.is_empty() { dates.push(day(today)) }
+  var after = copy record
+  after.fields[name] = Kept {
+    stage: "0",
+    value: "new",
+    date: dates.sorted_by(each => rank(each))[0],
+  }
+
+  if misdated(policy, after) is some((other, _)) {
+    :refused("later {other}")
+  } else {
+    :stored(after)
+  }
+}
+
+fn try_store(policy: Policy, before: Record<Text>, name: Str, today: Int) -> Outcome {
+  var record = copy before
+  policy.store(edit record, name, "new", day(today)) catch e {
+    expect record == before
+    return :refused(match e {
+      InvalidRecord(_) => "invalid"
+      CannotStore(refusal) => match refusal.problem {
+        :unknown_field => "unknown"
+        :held => "held"
+        :source_absent(source) => "absent {source}"
+        :source_reduced(source) => "reduced {source}"
+        :source_expired(source) => "expired {source}"
+        :later_copy(other) => "later {other}"
+      }
+    })
+  }
+
+  // A value that's replaced keeps its place, and a new one goes last.
+  expect record.fields.keys()
+    == before.fields.keys() + if before.fields.has(name) { [] } else { ["{name}"] }
+  :stored(record)
+}
+
+test "storing agrees with the model" {
+  var rng = random.new(1), seen = Map<Text, Int>(), mixed = 0
+  for _ in 0..400 {
+    policy = random_policy_with_many_sources(edit rng)
+    for _ in 0..5 {
+      record = if rng.below(5) == 0 {
+        unchecked_record(edit rng, policy)
+      } else {
+        random_record(edit rng, policy)
+      }
+
+      today = rng.below(busy_days)
+      for name in policy.fields.keys() + ["misspelled"] {
+        outcome = try_store(policy, record, name, today)
+        expect outcome == expected_store(policy, record, name, today)
+        match outcome {
+          :refused(reason) => seen.increment(reason.cut(' ').0)
+          :stored(_) => {
+            dates = sources_of(policy.fields[name]).map(source => date_in(record, source.field))
+            if dates.any(date => date != dates[0]) { mixed += 1 }
+          }
+        }
+      }
+    }
+  }
+
+  // The test would say little unless it met each refusal, and copies of sources with different
+  // dates.
+  expect seen.size == 7 and seen.all((_, count) => count >= 20)
+  expect mixed >= 20
+}
+
+// It remembers the values that each copy was really made from, which a record doesn't.
+test "as values come and go, no copy outlasts the time of one that it was made from" (seed: u64) {
+  var rng = random.new(seed)
+  policy = random_policy_with_many_sources(edit rng)
+  var record = fresh_record(edit rng, policy), made_from = Map<Text, Record<Text>>()
+  record.fields.clear()
+  for today in 0..=last_day {
+    for name, _ in policy.fields {
+      if today >= busy_days or rng.below(3) > 0 { continue }
+      :stored(after) = try_store(policy, record, name, today) else continue
+      made_from[name] = record
+      record = after
+    }
+
+    if rng.below(2) == 0 { continue }
+    _ = policy.age(edit record, day(today), (field, stage, value) => {
+      if rng.below(2) == 0 { fail Refused { field } }
+      coarsen(field, stage, value)
+    }) catch Refused(_) {}
+
+    for name, _ in record.fields {
+      field = policy.fields[name]
+      for source in field.stages[first_stage(field, record)..].flat_map(stage => stage.reveals) {
+        date = made_from[name].fields[source.field].date
+        expect is_held(field, record, today) or not is_time_up(policy, source, record, date, today)
+      }
+    }
+  }
 }
