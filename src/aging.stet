@@ -50,9 +50,7 @@ pub fn Policy.age<Value: Owned + Copy, E>(
     }
   }
 
-  claim every name, kept in record.fields {
-    before.fields.get(name) is some(was) and kept.date == was.date
-  }
+  claim keeps_its_dates(before, record)
 
   // It fails only for a record that doesn't fit, or because a field fell short.
   claim (fails InvalidRecord) == not @fits(before)
@@ -82,9 +80,7 @@ pub fn Policy.age<Value: Owned + Copy, E>(
   for index, reduction in plan.reductions {
     invariant identical(record, Record { ..before, fields: record.fields })
     invariant every name, kept in record.fields { @has_stage(name, kept.stage) }
-    invariant every name, kept in record.fields {
-      before.fields.get(name) is some(was) and kept.date == was.date
-    }
+    invariant keeps_its_dates(before, record)
 
     invariant every name in removed { not record.fields.has(name) }
     invariant every name, field in @fields {
@@ -134,6 +130,7 @@ pub fn Policy.age<Value: Owned + Copy, E>(
     judged_alike(self, field, before, record, now, coarsen)
   }
 
+  proof still_fits(self, before, record)
   if take failure is some(e) {
     @remove_stuck_copies(edit record, now)
     fail e
@@ -165,6 +162,7 @@ fn Policy.remove_stuck_copies<Value: Owned>(self, edit record: Record<Value>, no
 
   history = record.history()
   record.fields.retain((name, kept) => not @must_go(name, kept, history, now))
+  proof still_fits(self, before, record)
 }
 
 fn Policy.must_go<Value: Owned>(
@@ -181,6 +179,24 @@ fn Policy.must_go<Value: Owned>(
 }
 
 // The claims are written in these terms.
+
+// Whether every value in `after` was in `before`, with the same date.
+internal spec fn keeps_its_dates<Value: Owned>(
+  before: Record<Value>,
+  after: Record<Value>,
+) -> Bool {
+  every name, kept in after.fields {
+    before.fields.get(name) is some(was) and kept.date == was.date
+  }
+}
+
+// Coarsening and removing values can't leave a copy dated later than its source.
+proof fn still_fits<Value: Owned>(policy: Policy, before: Record<Value>, after: Record<Value>) {
+  require policy.fits(before), keeps_its_dates(before, after)
+  require identical(after, Record { ..before, fields: after.fields })
+  require every name, kept in after.fields { policy.has_stage(name, kept.stage) }
+  claim policy.fits(after)
+}
 
 // The value that a record's field would have once it was coarsened to the stage at `to`. It's none
 // if the field would be gone by then, or if `coarsen` fails on the way.

@@ -1,7 +1,7 @@
 // A field's stages, and the decision about which of them it should be in.
 import ./history { History }
 import ./holds { first_free, is_held, is_reached }
-import ./limits { Limit }
+import ./limits { Limit, is_as_old }
 
 // One level of detail. It ends when any of its limits expires, or any limit of a later stage does,
 // since finer detail gives away the coarser. With no such limits, it lasts forever.
@@ -227,5 +227,30 @@ internal spec fn Field.position(self, name: Text?) -> Size {
 internal spec fn Field.has_distinct_stages(self) -> Bool {
   every i in 0..@stages.size {
     every j in i + 1..@stages.size { @stages[i].name != @stages[j].name }
+  }
+}
+
+// A value's time is never up later than a younger one's.
+internal proof fn older_is_past_first(
+  field: Field,
+  stage: Size,
+  history: History,
+  date: Moment?,
+  younger: Moment?,
+  at: Moment,
+) {
+  claim if is_as_old(date, younger) and field.is_past(stage, history, younger, at) {
+    field.is_past(stage, history, date, at)
+  }
+
+  prove every limit: Limit {
+    every from: Moment {
+      every to: Moment {
+        if is_as_old(date, younger)
+            and limit.is_used_up(history, younger, field.paused_by, from, to) {
+          limit.is_used_up(history, date, field.paused_by, from, to)
+        }
+      }
+    }
   }
 }

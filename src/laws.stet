@@ -8,7 +8,8 @@
 //
 // A stage is given by its position, so a higher one has less detail, and the highest is removal.
 import ./copies { is_time_up }
-import ./fields { Field, Source }
+import ./fields { Field, Source, older_is_past_first }
+import ./history { Event }
 import ./holds { is_reached, time_passes_while_free }
 import ./limits { Limit }
 import ./policy { Plan, Policy, is_caught_up, is_due_again, is_stuck, made_in_turn, value_at }
@@ -231,6 +232,10 @@ pub fn late_run_catches_up(
     stuck_all_along(policy, field, late, punctual, now, now, coarsen)
   }
 
+  prove every _, field in policy.fields {
+    if punctual.fields.has(field.name) { punctual.date_of(field) == late.date_of(field) }
+  }
+
   spec start = late
   spec midway = punctual
   var succeeded = Succeeded { punctual: true, late: true }
@@ -374,16 +379,48 @@ pub fn no_copy_outlives_its_source(
     }
   }
 
+  // A copy is at least as old as its source, so its time is up no later.
+  spec history = record.history()
+  prove every _, derived in policy.fields {
+    every stage in derived.stages {
+      every source in stage.reveals {
+        if policy.fits(record)
+            and record.fields.has(derived.name)
+            and record.fields.has(source.field)
+            and is_time_up(
+              policy.fields,
+              source,
+              history,
+              record.date_of(policy.fields[source.field]),
+              now,
+            ) {
+          is_time_up(policy.fields, source, history, record.date_of(derived), now)
+        }
+      }
+    }
+  } by {
+    spec origin = policy.fields[source.field]
+    older_is_past_first(
+      origin,
+      origin.position(source.stage),
+      history,
+      record.date_of(derived),
+      record.date_of(origin),
+      now,
+    )
+  }
+
   _ = policy.age(edit record, now, coarsen)
+}
+
+spec fn can_start(event: Event, limit: Limit, date: Moment?) -> Bool {
+  event.name == limit.after and if limit.waits and date is some(moment) { moment <= event.at }
 }
 
 // Whether a value with this date, and an event that starts the limit for it, had both come by `at`.
 spec fn has_started(limit: Limit, record: Record<Text>, date: Moment?, at: Moment) -> Bool {
-  (date else at) <= at and any event in record.events {
-    event.name == limit.after
-      and event.at <= at
-      and (not limit.waits or (date else event.at) <= event.at)
-  }
+  (date else at) <= at
+    and any event in record.events { can_start(event, limit, date) and event.at <= at }
 }
 
 spec fn has_had_full_length(
@@ -392,9 +429,10 @@ spec fn has_had_full_length(
   date: Moment?,
   now: Moment,
 ) -> Bool {
-  any start: Moment {
-    has_started(limit, record, date, start) and start <= now and now - start >= limit.keep
-  }
+  (if date is some(moment) { moment <= now and now - moment >= limit.keep })
+    and any event in record.events {
+      can_start(event, limit, date) and event.at <= now and now - event.at >= limit.keep
+    }
 }
 
 spec fn has_detail(policy: Policy, record: Record<Text>, source: Source) -> Bool {
