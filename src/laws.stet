@@ -10,7 +10,7 @@
 import ./copies { is_time_up }
 import ./fields { Field, Source, older_is_past_first }
 import ./history { Event }
-import ./holds { is_reached, time_passes_while_free }
+import ./holds { Hold, is_reached, time_passes_while_free }
 import ./limits { Limit }
 import ./policy { Plan, Policy, is_caught_up, is_due_again, is_stuck, made_in_turn, value_at }
 import ./records { Record }
@@ -46,6 +46,23 @@ pub fn held_field_is_untouched(
   }
 
   _ = policy.age(edit record, now, coarsen)
+}
+
+// Nor does storing lose one, whichever field it's asked to fill.
+pub fn storing_spares_held_values(
+  policy: Policy,
+  edit record: Record<Text>,
+  name: Text,
+  value: Text,
+  now: Moment,
+) {
+  claim every other, field in policy.fields {
+    if (old record).fields.has(other) and is_under_hold(field, old record, now) {
+      record.fields.get(other) == (old record).fields.get(other)
+    }
+  }
+
+  policy.store(edit record, name, value, now)
 }
 
 // Nor does a plan ask its caller to reduce one, in any record that has the id it names.
@@ -97,6 +114,33 @@ pub fn nothing_goes_early(
           has_had_full_length(limit, record, record.date_of(field), now)
         }
       }
+    }
+  }
+
+  _ = policy.age(edit record, now, coarsen)
+}
+
+// Until a value's date, no run touches it. That goes for a stuck copy too.
+pub fn nothing_goes_before_its_date(
+  policy: Policy,
+  edit record: Record<Text>,
+  now: Moment,
+  coarsen: fn(Str, Str, Text) -> Text fails Failed,
+) {
+  claim every name, kept in (old record).fields {
+    if kept.date is some(date) and now < date { record.fields.get(name) == kept }
+  }
+
+  prove every _, field in policy.fields {
+    if record.date_of(field) is some(date) and now < date {
+      not field.is_past(record.stage_of(field), record.history(), record.date_of(field), now)
+    }
+  }
+
+  prove every name, kept in record.fields {
+    if policy.fits(record) and kept.date is some(date) and now < date {
+      policy.fields.get(name) is some(field)
+        and not field.is_due(record.stage_of(field), record.history(), record.date_of(field), now)
     }
   }
 
@@ -411,6 +455,87 @@ pub fn no_copy_outlives_its_source(
   }
 
   _ = policy.age(edit record, now, coarsen)
+}
+
+pub type Step =
+  | store(field: Text, value: Text, at: Moment)
+  | run(at: Moment)
+  | set_history(events: List<Event>, holds: List<Hold>)
+
+// A copy never keeps detail past the time of the value that it was made from. That's so whenever it
+// was stored, and whatever has happened since, including new values for its sources.
+pub fn no_copy_outlasts_what_it_was_made_from(
+  policy: Policy,
+  edit record: Record<Text>,
+  name: Text,
+  value: Text,
+  stored_at: Moment,
+  steps: [Step],
+  now: Moment,
+  coarsen: fn(Str, Str, Text) -> Text fails Failed,
+) {
+  claim if succeeds and policy.fits(record) {
+    every index, stage in policy.fields[name].stages {
+      every source in stage.reveals {
+        (old record).fields.get(source.field) is some(made_from)
+          and if is_time_up(policy.fields, source, record.history(), made_from.date, now) {
+            record.stage_of(policy.fields[name]) > index
+              or is_under_hold(policy.fields[name], record, now)
+          }
+      }
+    }
+  }
+
+  policy.store(edit record, name, value, stored_at)
+  spec derived = policy.fields[name]
+  spec date = record.date_of(derived)
+  for step in steps {
+    invariant if record.fields.get(name) is some(kept) { kept.date == date }
+
+    match step {
+      // A new value for the copy's own field would be another copy.
+      :store(other, new_value, at) => if other != name {
+        policy.store(edit record, other, new_value, at) catch _ {}
+      }
+      :run(at) => _ = policy.age(edit record, at, coarsen) catch _ {}
+      :set_history(events, holds) => record = Record { ..record, events, holds }
+    }
+  }
+
+  spec history = record.history()
+  prove every stage in derived.stages {
+    every source in stage.reveals {
+      if (old record).fields.get(source.field) is some(made_from)
+          and is_time_up(policy.fields, source, history, made_from.date, now) {
+        is_time_up(policy.fields, source, history, date, now)
+      }
+    }
+  } by {
+    spec origin = policy.fields[source.field]
+    older_is_past_first(
+      origin,
+      origin.position(source.stage),
+      history,
+      date,
+      (old record).date_of(origin),
+      now,
+    )
+  }
+
+  spec before = record
+  no_copy_outlasts_its_sources_time(policy, edit record, now, coarsen) catch _ {}
+  prove identical(record.history(), history)
+  prove policy.fits(record) == policy.fits(before)
+  prove is_under_hold(derived, record, now) == is_under_hold(derived, before, now)
+  prove every index, stage in derived.stages {
+    every source in stage.reveals {
+      if policy.fits(before) and is_time_up(policy.fields, source, history, date, now) {
+        record.stage_of(derived) > index or is_under_hold(derived, before, now)
+      }
+    }
+  } by {
+    cases before.fields.has(name)
+  }
 }
 
 spec fn can_start(event: Event, limit: Limit, date: Moment?) -> Bool {
