@@ -78,3 +78,22 @@ test "many records" {
   records = List.filled_by(many, number => record_of("record {number}", ["place"]))
   expect policy_of(["place"]).plan(records, hour(3)).reductions.size == many
 }
+
+test "storing a copy of many sources, or a source of many copies" {
+  names = List.filled_by(many, number => "field {number}")
+  var fields = names.map(name => field(name)), record = record_of("r", names)
+  var place = field("place")
+  is_copy = each(false, true)
+  for edit other in fields {
+    if is_copy {
+      place.stages[0].reveals.push(Source { field: other.name, stage: "exact" })
+    } else {
+      other.stages[0].reveals.push(Source { field: "place", stage: "exact" })
+    }
+  }
+
+  for name in names { record.fields[name].date = hour(1) }
+  Policy(["login"], ["lawsuit", "dispute"], fields + [place])
+    .store(edit record, "place", 0, hour(2))
+  expect record.fields["place"].date == hour(if is_copy { 1 } else { 2 })
+}
