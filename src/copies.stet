@@ -106,6 +106,7 @@ internal fn older_source<Value: Owned>(
 ) -> Text? {
   claim (result is none) == is_as_old_as_its_sources(derived, date, record)
 
+  if date is none { return none }
   for stage in derived.stages {
     for source in stage.reveals {
       if record.fields.get(source.field) is some(kept) and is_later(date, kept.date) {
