@@ -366,8 +366,8 @@ pub fn next_time_is_exact(
   }
 }
 
-// Once the time is up for a source's stage, by a copy's date, no run leaves that copy unheld in a
-// stage that reveals it, or in one before that, whatever `coarsen` does.
+// Once the time is up for a source's stage, by a copy's date or by the source's own, no run leaves
+// that copy unheld in a stage that reveals it, or in one before that, whatever `coarsen` does.
 pub fn no_copy_outlasts_its_sources_time(
   policy: Policy,
   edit record: Record<Text>,
@@ -392,6 +392,19 @@ pub fn no_copy_outlasts_its_sources_time(
     }
   }
 
+  claim if policy.fits(old record) {
+    every _, derived in policy.fields {
+      every index, stage in derived.stages {
+        every source in stage.reveals {
+          if is_own_time_up(policy, old record, source, now) {
+            record.stage_of(derived) > index or is_under_hold(derived, old record, now)
+          }
+        }
+      }
+    }
+  }
+
+  proof copies_are_no_younger(policy, record, now)
   _ = policy.age(edit record, now, coarsen)
 }
 
@@ -410,50 +423,14 @@ pub fn no_copy_outlives_its_source(
         if has_detail(policy, old record, source) and not has_detail(policy, record, source) {
           record.stage_of(derived) > index
             or (fails
-              and not is_time_up(
-                policy.fields,
-                source,
-                (old record).history(),
-                (old record).date_of(policy.fields[source.field]),
-                now,
-              )
+              and not is_own_time_up(policy, old record, source, now)
               and policy.is_stuck_copy(policy.fields[source.field], old record, now, coarsen))
         }
       }
     }
   }
 
-  // A copy is at least as old as its source, so its time is up no later.
-  spec history = record.history()
-  prove every _, derived in policy.fields {
-    every stage in derived.stages {
-      every source in stage.reveals {
-        if policy.fits(record)
-            and record.fields.has(derived.name)
-            and record.fields.has(source.field)
-            and is_time_up(
-              policy.fields,
-              source,
-              history,
-              record.date_of(policy.fields[source.field]),
-              now,
-            ) {
-          is_time_up(policy.fields, source, history, record.date_of(derived), now)
-        }
-      }
-    }
-  } by {
-    spec origin = policy.fields[source.field]
-    older_is_past_first(
-      origin,
-      origin.position(source.stage),
-      history,
-      record.date_of(derived),
-      record.date_of(origin),
-      now,
-    )
-  }
-
+  proof copies_are_no_younger(policy, record, now)
   _ = policy.age(edit record, now, coarsen)
 }
 
@@ -558,6 +535,31 @@ spec fn has_had_full_length(
     and any event in record.events {
       can_start(event, limit, date) and event.at <= now and now - event.at >= limit.keep
     }
+}
+
+// Whether the time is up for a source's stage, by the date of the value that the source has now.
+spec fn is_own_time_up(policy: Policy, record: Record<Text>, source: Source, now: Moment) -> Bool {
+  record.fields.get(source.field) is some(kept)
+    and is_time_up(policy.fields, source, record.history(), kept.date, now)
+}
+
+// A copy is at least as old as its source, so by its date the time is up no later.
+proof fn copies_are_no_younger(policy: Policy, record: Record<Text>, now: Moment) {
+  claim every _, derived in policy.fields {
+    every stage in derived.stages {
+      every source in stage.reveals {
+        if policy.fits(record)
+            and record.fields.has(derived.name)
+            and is_own_time_up(policy, record, source, now) {
+          is_time_up(policy.fields, source, record.history(), record.date_of(derived), now)
+        }
+      }
+    }
+  } by {
+    origin = policy.fields[source.field]
+    (date, younger) = (record.date_of(derived), record.date_of(origin))
+    older_is_past_first(origin, origin.position(source.stage), record.history(), date, younger, now)
+  }
 }
 
 spec fn has_detail(policy: Policy, record: Record<Text>, source: Source) -> Bool {
