@@ -16,7 +16,7 @@ The owner has settled these:
   other fields go on time, and a source never waits for its copy.
 - **The next time doesn't allow for another try.** The caller has to run a failed record again sooner.
 - **An unknown name stops a whole record,** since it may be a misspelled hold or restart. So a field
-  that's retired stays declared, with a zero limit on its last stage.
+  that's retired stays declared, with a zero limit on its last stage that doesn't wait.
 
 ## Rules that must always hold
 1. No run gives back detail or changes a value's date. Only a new value puts a field back in an
@@ -52,7 +52,8 @@ The owner has settled these:
   what's due. So not even an erasure removes a value before its date.
 - A copy takes its sources' earliest date even if that's after the moment of storing.
 - Storing is refused for an invalid record even if the new value would have mended it.
-- If there are several reasons not to store, the first in README.md's list is given.
+- If there are several reasons not to store, the first in README.md's list is given. A copy's sources
+  are tried in the order that they're declared.
 - A field that's ahead of its schedule stays where it is. Reducing a source by hand doesn't reduce
   its copies, so record an event that both have a limit on.
 - A kind of hold that's in both of a field's lists pauses its clocks.

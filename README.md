@@ -49,10 +49,11 @@ fn main() {
 }
 ```
 
-Save the record, with each field's stage, and run it again at the next time **and whenever its
-fields, events or holds change**. **If a run fails, try that record again sooner.** The next time
-assumes that every reduction was made, so after a passing fault on day 30, waiting for it would keep
-the exact address until day 365. demo/main.stet adds a restarted clock, a hold and a derived field.
+Save the record, with each field's stage and date, and run it again at the next time **and whenever
+its fields, events or holds change**. **If a run fails, try that record again sooner.** The next
+time assumes that every reduction was made, so after a passing fault on day 30, waiting for it would
+keep the exact address until day 365. demo/main.stet adds a restarted clock, a hold and a derived
+field. If a field can get a new value, see "A customer who moves".
 
 | Call | What it does |
 |-|-|
@@ -60,22 +61,96 @@ the exact address until day 365. demo/main.stet adds a restarted clock, a hold a
 | `policy.age(edit record, now, coarsen)` | Makes the reductions that are due, and returns them with the next time. If `coarsen` fails, that field stays in the last stage that it reached, unless it's a stuck copy (see below), and `age` passes the failure on once the other fields are done. |
 | `policy.plan(records, now)` | Returns what's due and the next time, and changes nothing. It never reads a value, so a `Record<()>` will do. |
 | `policy.plan_record(record, now)` | The same for one record, so that one bad record needn't stop the rest. |
+| `policy.store(edit record, field, value, now)` | Puts a new value in a field, with a date from which it ages. |
 
-The last three fail with `InvalidRecord` if a record has a field, stage, event or hold that the policy
-doesn't know, or a hold that ends before it begins. Such a record isn't changed. `plan` also fails
-with it if an id repeats, whether or not anything is due. Ids are compared exactly, a repeat counts
-against the later record, and the first record with any problem is the one reported.
+The last four fail with `InvalidRecord` if a record has a field, stage, event or hold that the policy
+doesn't know, a hold that ends before it begins, or both a copy and a source of it where the copy's
+date is the later. Such a record isn't changed. `plan` also fails with it if an id repeats, whether
+or not anything is due. Ids are compared exactly, a repeat counts against the later record, and the
+first record with any problem is the one reported.
 
 If you make a plan's reductions yourself, do it in the transaction that read the records, or a hold
-could arrive in between. Coarsen through each stage in a reduction's `via`, and then to `to`. If `to`
-is none, remove the field. A reduction names its record only by id, and ids are only compared within
-one call of `plan`, so give each record its own.
+or a new value could arrive in between. Coarsen through each stage in a reduction's `via`, and then
+to `to`, and **keep the value's date**. If `to` is none, remove the field. A reduction names its
+record only by id, and ids are only compared within one call of `plan`, so give each record its own.
+
+## A customer who moves
+`store` gives each value a clock of its own. Here an address that's entered on day 400 is kept for
+30 days after its own delivery, though the record's first delivery was long ago.
+
+```stet
+import local/ageout { Event, Field, Limit, Policy, Record, Stage, days }
+
+fn day(number: Int) -> Moment { Moment.epoch() + days(number) }
+
+fn main() {
+  limits: List<Limit> = [
+    Limit { keep: days(30), after: "delivered", waits: true },
+    Limit { keep: 0s, after: "erasure", waits: true },
+    Limit { keep: days(90), after: "created" },  // The backstop, in case there's no delivery.
+  ]
+
+  address = Field { name: "address", stages: [Stage { name: "exact", limits }], held_by: [] }
+  policy = Policy(events: ["created", "delivered", "erasure"], holds: [], fields: [address])
+
+  var customer = Record<Text> { id: "customer 7", fields: Map() }
+  customer.events.push(Event { name: "created", at: day(0) })
+  policy.store(edit customer, "address", "4 Mill Lane, Ely", day(0))
+  customer.events.push(Event { name: "delivered", at: day(2) })
+  run(policy, edit customer, day(2))  // look again on day 32
+  run(policy, edit customer, day(32))  // The old address is removed.
+
+  policy.store(edit customer, "address", "9 Quay Street, Hull", day(400))
+  run(policy, edit customer, day(400))  // look again on day 490
+  customer.events.push(Event { name: "delivered", at: day(402) })
+  run(policy, edit customer, day(402))  // look again on day 432
+}
+
+fn run(policy: Policy, edit customer: Record<Text>, now: Moment) {
+  // With only one stage, nothing is ever coarsened.
+  next = policy.age(edit customer, now, (_, _, value) => value).next
+  if next is some(moment) { Console.print("look again on day {(moment - day(0)) / days(1)}") }
+}
+```
+
+**A limit that waits may never start.** If the second delivery were canceled, only the backstop
+would remove the address. A backstop is a limit that doesn't wait, from an event that every record
+has. Put one on a field's *last* stage, since one on an earlier stage only ends that stage.
+
+Let a limit from an erasure wait, as here, if a customer may come back. Otherwise the old erasure
+removes each new value at the next run.
+
+## Dates and storing
+A value's `date` says when it was collected, and coarsening keeps it. An undated value counts as
+older than any dated one, so its clocks start at their first events, whether or not they wait. A
+hold protects a value even if it began before the date.
+
+`store` puts the value in the field's first stage, in place of whatever was there, and dates it at
+the moment that you give. It reduces nothing, even if the value is due at once, so run the record
+afterward. It touches no other field, and the copies of a replaced value keep their dates.
+
+**A copy is as old as the oldest value that it was made from.** So `store` gives it the earliest of
+its sources' dates, which may be none. Its sources are all those that any of its stages reveals.
+Make it from the values that the record has now, since those are the dates that it gets.
+
+Storing is refused in these cases. The failure is a `CannotStore`, except for an invalid record. It
+says why, never shows a value, and leaves the record as it was.
+- The policy has no such field.
+- The record is invalid.
+- The field has a value, and is under a hold of either kind at that moment. An empty field may be
+  filled. Only the moment that you give is checked, so an earlier one would miss a hold since then.
+- It's a copy, and a source is absent, or is past a stage that the copy reveals, or that stage's
+  time is up by the source's own date. That's so even if a hold or a late run has left it there.
+- The record would be invalid afterward, since a copy of the field would have the later date.
+
+You may still set values and dates yourself, as in `Kept { stage, value, date }`. Nothing then stops
+you from replacing a held value.
 
 ## When `coarsen` fails
 The field stays in the last stage that it reached. But **a stuck copy is removed** if that stage, or
 any later one, reveals a source's stage whose time is up. A stage's time is up from the moment that
-a limit which ends it expires, counting the source's restarts and pauses. That's so even if a hold
-keeps the source, or the record doesn't have it.
+a limit which ends it expires, counting the source's restarts and pauses, but from the copy's date.
+That's so even if a hold keeps the source, or it has been replaced, or the record doesn't have it.
 
 A held copy isn't touched, and a copy of the removed field keeps to its own schedule. The run that
 removes a copy still fails, so that the loss is noticed. One failure is enough, so give a copy a
@@ -90,29 +165,35 @@ call `age` on the result with the same `now` and a `coarsen` that always fails, 
   stage ends when any of its limits expires, or any limit of a later stage. So to erase a field on
   request, add `Limit { keep: 0s, after: "erasure" }` to its *last* stage. To keep a field for good,
   give its last stage no limits.
-- **A limit's clock** starts at the first event named `after`. Each event in `restarted_by` sets it
-  back to zero, unless it has already expired. For "since the last login", name the login in both.
+- **A limit's clock** starts at the first event named `after`, or at the value's date if that's
+  later. With `waits: true`, it starts at the first such event at or after the date, and never if
+  there's none. Each event in `restarted_by` sets it back to zero, unless it has already expired.
+  For "since the last login", name the login in both.
 - **Holds** are on a record, and protect the fields that name their kind. Under `held_by` the clocks
   keep running, and what fell due is reduced on release. Under `paused_by` the clocks stop too.
 - **A derived field** says in each stage what it gives away, as in
   `reveals: [Source { field: "address", stage: "exact" }]`. For each limit that can end the source,
-  it needs one from the same event that's no longer and has no other restarts. It can't be held or
-  paused by anything that doesn't do the same to the source. Otherwise the policy is refused.
-- **To retire a field,** keep it declared, with a zero limit on its last stage. If you drop it, every
-  record that still has it is refused, and none of their fields age. Keep its stages' names, and
-  count the limit from an event that all those records have. Take the longer limits from that event
-  off its earlier stages, and give its copies the zero limit too, or the policy is refused.
+  it needs one from the same event that's no longer, has no other restarts, and waits only if the
+  source's does. It can't be held or paused by anything that doesn't do the same to the source.
+  Otherwise the policy is refused.
+- **To retire a field,** keep it declared, with a zero limit that doesn't wait on its last stage. If
+  you drop it, every record that still has it is refused, and none of their fields age. Keep its
+  stages' names, and count the limit from an event that all those records have. Take the longer
+  limits from that event off its earlier stages, and give its copies the zero limit too, or the
+  policy is refused.
 
 ## What's proved
-- A field never goes back to an earlier stage, and a removed one never returns.
-- A held field is left exactly as it was. No plan names a field that's held in any of the given
-  records with that id.
-- A run moves every other field just past the stages whose limits have expired, counting restarts
-  and pauses to the microsecond. No stage ends until a limit has had its full length, and none
-  survives a run once the record has had no events or holds for as long as a limit that's started.
+- No run takes a field back to an earlier stage, brings back a removed one, or changes a date.
+- A run leaves a held field exactly as it was, and storing never replaces a value that's held at the
+  given moment. No plan names a field that's held in any of the given records with that id.
+- A run moves every other field just past the stages whose limits have expired, counting dates,
+  waiting, restarts and pauses to the microsecond. No stage ends until a limit has had its full
+  length since both the value's date and an event that can start it. None survives a run once the
+  record has had no events or holds for as long as a limit that's started, and the value is that old.
 - The exceptions are a record that's refused, and a field on whose own value `coarsen` fails. That
   field stops just before the stage that failed, holds up no other, and is still removed on time.
   It's removed early exactly when it's a stuck copy whose source's time is up, as described above.
+- No run touches a value before its date, even if it's a stuck copy.
 - A plan lists exactly the reductions that the limits call for, and no field of a record twice.
 - The value that `age` leaves in a field is what `coarsen` makes of the old one, given the field's
   name and each stage that it enters, in order.
@@ -127,29 +208,38 @@ call `age` on the result with the same `now` and a `coarsen` that always fails, 
   does then.
 - A policy is accepted exactly when it follows the rule for derived fields above, and has none of
   the mistakes that NOTES.md lists. It then holds just the fields, events and holds that you gave.
-- Once the time is up for a source's stage, no run on a valid record leaves an unheld field in a
-  stage that's declared to reveal it, whatever `coarsen` returns or fails on.
+- Once the time is up for a source's stage, by the copy's date or the source's, no run on a valid
+  record leaves an unheld field in a stage that's declared to reveal it, whatever `coarsen` returns
+  or fails on.
+- For a copy that `store` put there, the same goes for the date that each source had at that point,
+  whatever runs, events, holds and stores in other fields have come since.
 - A run that takes a source past a stage leaves no field at all in a stage that reveals it, unless
   that source is itself a stuck copy that was removed before the stage's time was up.
-- The four calls always end and never panic, as long as `coarsen` does the same and memory lasts.
+- `store` refuses just the cases listed above, and then changes nothing. Otherwise it leaves the
+  given value in the first stage, with the date described, in a valid record that's otherwise as it was.
+- The five calls always end and never panic, as long as `coarsen` does the same and memory lasts.
 
-**Where the proofs stop.** The claims on `plan`, `plan_record` and `age` are checked for Text and Int
-values, and the laws in src/laws.stet, such as the one about late runs, for Text. They cover any
-`coarsen` that only computes its answer from its arguments, and not one that reads a clock, calls a
-service or edits a variable. (Where `stet prove` says "only for the closures and arguments that this
-program passes", that's its second proof of `age`, for the demo.) The laws are about `age`, so they
-don't cover code of yours that makes a plan's reductions.
+**Where the proofs stop.** The claims on `plan`, `plan_record`, `age` and `store` are checked for
+Text and Int values, and the laws in src/laws.stet, such as the one about late runs, for Text. They
+cover any `coarsen` that only computes its answer from its arguments, and not one that reads a
+clock, calls a service or edits a variable. (Where `stet prove` says "only for the closures and
+arguments that this program passes", that's its second proof of `age`, for the demo.) The laws are
+about `age` and `store`, so they don't cover code of yours that makes a plan's reductions, or sets
+values and dates.
 
 ## What's only tested
-- The order of a plan's reductions, and that `age` keeps a record's fields in order.
+- The order of a plan's reductions, and that `age` and `store` keep a record's fields in order.
 - That `coarsen` is called no more often than needed, and never for a field that's due for removal.
 - That `age` passes on the first failure, if `coarsen` fails for several fields.
 - That runs which don't yet know of later events and holds agree with a day-by-day model.
 - Which record and problems a refusal names, that a policy's lists them all, and their wording.
+  That includes the reason why storing is refused, and that it shows no value.
 - The ways given above to retire a field, and to remove stuck copies after your own reductions.
 - That the work doesn't grow with the square of a history's length, or of the fields or records.
 - That `days` gives 24 hours for each day.
 
-Nothing checks that your `coarsen` really drops detail, or that `reveals` lists every copy.
+Nothing checks that your `coarsen` really drops detail, that `reveals` lists every copy, or that a
+field with a limit that waits has a backstop.
 
-Planning a million records, each with five fields, ten events and a hold, takes about two seconds.
+Planning a million records, each with five dated values, ten events and a hold, takes about two
+seconds. test/million.stet does that.
