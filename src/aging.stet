@@ -303,15 +303,6 @@ proof fn judged_alike<Value: Owned + Copy, E>(
   claim policy.is_judged_alike(field, before, after, now, coarsen)
 
   made_in_turn(field, before, after.stage_of(field), coarsen)
-  prove every stop in before.stage_of(field)..field.stages.size {
-    if value_at(field, before, stop, coarsen) is not none {
-      every stage in before.stage_of(field)..=stop {
-        value_at(field, before, stage, coarsen) is not none
-      }
-    }
-  } by {
-    made_in_turn(field, before, stop, coarsen)
-  }
 }
 
 // A stage can only be made if all those on the way to it can.

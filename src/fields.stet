@@ -242,15 +242,4 @@ internal proof fn older_is_past_first(
   claim if is_as_old(date, younger) and field.is_past(stage, history, younger, at) {
     field.is_past(stage, history, date, at)
   }
-
-  prove every limit: Limit {
-    every from: Moment {
-      every to: Moment {
-        if is_as_old(date, younger)
-            and limit.is_used_up(history, younger, field.paused_by, from, to) {
-          limit.is_used_up(history, date, field.paused_by, from, to)
-        }
-      }
-    }
-  }
 }

@@ -131,12 +131,6 @@ pub fn nothing_goes_before_its_date(
     if kept.date is some(date) and now < date { record.fields.get(name) == kept }
   }
 
-  prove every _, field in policy.fields {
-    if record.date_of(field) is some(date) and now < date {
-      not field.is_past(record.stage_of(field), record.history(), record.date_of(field), now)
-    }
-  }
-
   prove every name, kept in record.fields {
     if policy.fits(record) and kept.date is some(date) and now < date {
       policy.fields.get(name) is some(field)
@@ -510,8 +504,6 @@ pub fn no_copy_outlasts_what_it_was_made_from(
         record.stage_of(derived) > index or is_under_hold(derived, before, now)
       }
     }
-  } by {
-    cases before.fields.has(name)
   }
 }
 
