@@ -216,7 +216,8 @@ call `age` on the result with the same `now` and a `coarsen` that always fails, 
 - A run that takes a source past a stage leaves no field at all in a stage that reveals it, unless
   that source is itself a stuck copy that was removed before the stage's time was up.
 - `store` refuses just the cases listed above, and then changes nothing. Otherwise it leaves the
-  given value in the first stage, with the date described, in a valid record that's otherwise as it was.
+  given value in the first stage, with the date described. The record is still valid, and nothing
+  else in it changes.
 - The five calls always end and never panic, as long as `coarsen` does the same and memory lasts.
 
 **Where the proofs stop.** The claims on `plan`, `plan_record`, `age` and `store` are checked for
