@@ -146,6 +146,11 @@ says why, never shows a value, and leaves the record as it was.
 You may still set values and dates yourself, as in `Kept { stage, value, date }`. Nothing then stops
 you from replacing a held value.
 
+**Set the values by hand for fields that reveal each other, or themselves.** Each counts as a copy,
+so `store` can't fill the first of them or give them a new date. Give those that reveal each other
+the same date, or the record is invalid. To store them instead, have only the one that's made from
+the other declare what it reveals, and don't have a field reveal itself.
+
 ## When `coarsen` fails
 The field stays in the last stage that it reached. But **a stuck copy is removed** if that stage, or
 any later one, reveals a source's stage whose time is up. A stage's time is up from the moment that

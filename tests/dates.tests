@@ -286,3 +286,27 @@ test "a copy of several sources takes the earliest date" {
   store(edit record, "location", 10, policy_of([address(), derived, phone]))
   expect record.fields["location"] == kept("point", 3)
 }
+
+test "fields that reveal each other, or themselves, are set by hand" {
+  var source = address(), twin = Field { ..address(), name: "twin" }, record = customer()
+  revealed = each("twin", "address")
+  source.stages[0].reveals = [Source { field: revealed, stage: "exact" }]
+  twin.stages[0].reveals = [exact]
+  policy = policy_of([source, twin])
+  expect refusal(record, "address", 5, policy)
+    == "record a: can't store address, since the record doesn't have its source {revealed}"
+  expect refusal(record, "twin", 5, policy)
+    == "record a: can't store twin, since the record doesn't have its source address"
+
+  for name in ["address", "twin"] { record.fields[name] = kept("exact", 5) }
+  store(edit record, "address", 10, policy)
+  expect record.fields["address"] == kept("exact", 5)
+  expect run(edit record, 10, policy) == nothing_until(95)
+}
+
+test "they can be stored if only the one that's made from the other says what it reveals" {
+  var twin = Field { ..address(), name: "twin" }, record = customer()
+  twin.stages[0].reveals = [exact]
+  for name in ["address", "twin"] { store(edit record, name, 5, policy_of([address(), twin])) }
+  expect record.fields.values() == [kept("exact", 5), kept("exact", 5)]
+}
