@@ -1,6 +1,6 @@
 // A field's stages, and the decision about which of them it should be in.
 import ./history { History }
-import ./holds { first_free, is_held, is_reached }
+import ./holds { first_free, is_covered, is_reached }
 import ./limits { Limit, is_as_old }
 
 // One level of detail. It ends when any of its limits expires, or any limit of a later stage does,
@@ -22,7 +22,16 @@ Source is Shown {
 // Both lists name kinds of hold, during which the field isn't reduced. Its clocks keep running
 // under those in `held_by`, and stop under those in `paused_by`. `held_by` has no default, so that
 // a new field isn't left out of a legal hold by accident.
-pub data Field { name: Text, stages: List<Stage>, held_by: List<Text>, paused_by: List<Text> = [] }
+//
+// The field still counts as held for `grace` after each of those holds is released, but its clocks
+// run during that time.
+pub data Field {
+  name: Text,
+  stages: List<Stage>,
+  held_by: List<Text>,
+  paused_by: List<Text> = [],
+  grace: Duration = 0s,
+}
 
 internal fn Field.find_stage(self, name: Str) -> Size? {
   claim if result is some(stage) { stage < @stages.size }
@@ -44,7 +53,7 @@ internal fn Field.is_beyond(self, name: Text, other: Text) -> Bool {
 internal fn Field.is_free(self, history: History, now: Moment) -> Bool {
   claim result == not @is_held(history, now)
 
-  first_free(history.holds, @held_by + @paused_by, now) == now
+  first_free(history.holds, @held_by + @paused_by, @grace, now) == now
 }
 
 // Returns all that any of the field's stages reveals.
@@ -96,7 +105,7 @@ internal fn Field.review(
   }
 
   kinds = @held_by + @paused_by
-  is_free = first_free(history.holds, kinds, now) == now
+  is_free = first_free(history.holds, kinds, @grace, now) == now
 
   // `end` is the earliest expiry among the stages from `stage` on.
   var stage = @stages.size, end: Moment? = none
@@ -111,7 +120,7 @@ internal fn Field.review(
   }
 
   deadline = end else return Review { stage, next: none }
-  Review { stage, next: first_free(history.holds, kinds, max(deadline, now)) }
+  Review { stage, next: first_free(history.holds, kinds, @grace, max(deadline, now)) }
 }
 
 // Whether a limit that ends the named stage has expired, even if a hold keeps the field there.
@@ -161,8 +170,10 @@ internal spec fn Stage.has_expired(
   any limit in @limits { limit.has_expired(history, date, paused_by, at) }
 }
 
+// Whether the field is under a hold, or in its grace after one.
 internal spec fn Field.is_held(self, history: History, at: Moment) -> Bool {
-  is_held(history.holds, @held_by, at) or is_held(history.holds, @paused_by, at)
+  is_covered(history.holds, @held_by, @grace, at)
+    or is_covered(history.holds, @paused_by, @grace, at)
 }
 
 // Whether a stage's time is up, whatever holds are in force.

@@ -5,19 +5,25 @@
 // hasn't been released.
 pub data Hold { kind: Text, from: Moment, until: Moment? = none }
 
-// Returns the first moment, at or after `from`, when no hold is in force. Returns none if there's
-// no such moment.
-internal fn first_free(holds: [Hold], kinds: [Text], from: Moment) -> Moment? {
+// Returns the first moment, at or after `from`, when every hold that has begun has been released
+// for at least `grace`. Returns none if there's no such moment.
+internal fn first_free(holds: [Hold], kinds: [Text], grace: Duration, from: Moment) -> Moment? {
   proved require is_in_order(holds)
-  claim if result is some(free) { from <= free and not is_held(holds, kinds, free) }
+  claim if result is some(free) { from <= free and not is_covered(holds, kinds, grace, free) }
   claim every at: Moment {
-    if from <= at and not is_held(holds, kinds, at) { is_reached(result, at) }
+    if from <= at and not is_covered(holds, kinds, grace, at) { is_reached(result, at) }
   }
 
   var free = from
   for hold in holds {
     if hold.from > free { break }
-    if kinds.has(hold.kind) { free = max(free, try hold.until) }
+    if not kinds.has(hold.kind) { continue }
+    until = try hold.until
+
+    // Adding a Duration would clamp the sum to the last Moment, and end the grace early.
+    if free - until < grace {
+      free = try Moment.checked_from_micros(until.micros() + grace.micros())
+    }
   }
 
   free
@@ -122,6 +128,13 @@ internal spec fn is_reached(deadline: Moment?, at: Moment) -> Bool {
 internal spec fn is_held(holds: [Hold], kinds: [Text], at: Moment) -> Bool {
   any hold in holds {
     kinds.has(hold.kind) and hold.from <= at and not is_reached(hold.until, at)
+  }
+}
+
+// Whether a hold is in force, or was released less than `grace` ago.
+internal spec fn is_covered(holds: [Hold], kinds: [Text], grace: Duration, at: Moment) -> Bool {
+  any hold in holds {
+    kinds.has(hold.kind) and hold.from <= at and if hold.until is some(until) { at - until < grace }
   }
 }
 

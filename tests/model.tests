@@ -8,7 +8,8 @@ import random
 const event_names: List<Text> = ["a", "b", "c"]
 const hold_kinds: List<Text> = ["x", "y"]
 
-// Everything happens in the first days, and every clock that can run out has done so by the last.
+// Everything happens in the first days, and every clock or grace that can run out has done so by
+// the last.
 const busy_days = 16
 const last_day = 32
 
@@ -20,8 +21,16 @@ fn is_under(kinds: [Text], holds: [Hold], now: Moment) -> Bool {
   holds.any(hold => kinds.has(hold.kind) and hold.from <= now < (hold.until else now + 24h))
 }
 
+// Whether the field is under a hold, or one was released so lately that its grace still runs.
 fn is_held(field: Field, record: Record<Text>, today: Int) -> Bool {
-  is_under(field.held_by + field.paused_by, record.holds, day(today))
+  kinds = field.held_by + field.paused_by
+  for ago in 0..field.grace / 24h {
+    if record.holds.any(hold => kinds.has(hold.kind) and hold.until == day(today - ago)) {
+      return true
+    }
+  }
+
+  is_under(kinds, record.holds, day(today))
 }
 
 fn date_in(record: Record<Text>, name: Str) -> Moment? { (try record.fields.get(name)).date }
@@ -166,6 +175,10 @@ fn random_limit(edit rng: random.Rng) -> Limit {
   }
 }
 
+fn random_grace(edit rng: random.Rng) -> Duration {
+  if rng.below(2) == 0 { 0s } else { days(1 + rng.below(5)) }
+}
+
 fn random_field(edit rng: random.Rng, name: Str) -> Field {
   stages = List.filled_by(1 + rng.below(4), index => {
     Stage { name: "{index}", limits: List.filled_by(rng.below(3), _ => random_limit(edit rng)) }
@@ -176,6 +189,7 @@ fn random_field(edit rng: random.Rng, name: Str) -> Field {
     stages,
     held_by: some_of(edit rng, hold_kinds),
     paused_by: some_of(edit rng, hold_kinds),
+    grace: random_grace(edit rng),
   }
 }
 
