@@ -12,7 +12,7 @@ pub type Policy {
   pub readonly fields: Map<Text, Field>,
 }
   claim every name, field in @fields { field.name == name and field.has_distinct_stages() }
-  claim every _, field in @fields { field.stages.size > 0 }
+  claim every _, field in @fields { field.stages.size > 0 and field.grace >= 0s }
   claim every _, field in @fields { follows_its_sources(@fields, field) }
 
 // `events` and `holds` declare every name of an event and every kind of hold that a field or a
@@ -34,9 +34,8 @@ pub fn Policy.new(events: [Text], holds: [Text], fields: [Field]) -> Policy fail
   var problems = List<PolicyProblem>(), by_name = Map<Text, Field>()
   for index, field in fields {
     invariant problems.is_empty()
-      == (has_distinct_names(fields[..index]) and every i in 0..index {
-        uses_only(fields[i], events, holds) and has_sound_stages(fields[i])
-      })
+      == (has_distinct_names(fields[..index])
+        and every i in 0..index { is_well_formed(fields[i], events, holds) })
 
     invariant every name, each in by_name {
       each.name == name and any i in 0..index { fields[i] == each }
@@ -50,6 +49,7 @@ pub fn Policy.new(events: [Text], holds: [Text], fields: [Field]) -> Policy fail
     by_name[field.name] = field
     problems.append(undeclared_names(field, events, holds))
     problems.append(stage_problems(field))
+    if field.grace < 0s { problems.push(:negative_grace(field.name)) }
   }
 
   spec had_none = problems.is_empty()
@@ -132,9 +132,13 @@ fn cuts_short(later: Stage, stage: Stage) -> Bool {
 
 spec fn is_sound(events: [Text], holds: [Text], fields: [Field]) -> Bool {
   has_distinct_names(fields)
-    and (every field in fields { uses_only(field, events, holds) and has_sound_stages(field) })
+    and (every field in fields { is_well_formed(field, events, holds) })
     and (every kind in holds { is_named(kind, fields) })
     and every field in fields { has_sound_sources(field, fields) }
+}
+
+spec fn is_well_formed(field: Field, events: [Text], holds: [Text]) -> Bool {
+  uses_only(field, events, holds) and has_sound_stages(field) and field.grace >= 0s
 }
 
 spec fn has_distinct_names(fields: [Field]) -> Bool {

@@ -17,6 +17,7 @@ pub type PolicyProblem =
   | outlives_source(field: Text, stage: Text, source: Source, limit: Limit)
   | held_without_source(field: Text, source: Text, kind: Text)
   | paused_without_source(field: Text, source: Text, kind: Text)
+  | negative_grace(field: Text)
 
 InvalidPolicy is Shown {
   fn text(self) -> Text { @problems.map(problem => "{problem}").join("; ") }
@@ -40,6 +41,7 @@ PolicyProblem is Shown {
         "the hold {kind} keeps {field}, but not its source {source}"
       :paused_without_source(field, source, kind) =>
         "the hold {kind} pauses {field}, but not its source {source}"
+      :negative_grace(field) => "{field} has a negative grace"
     }
   }
 }

@@ -144,3 +144,14 @@ test "no grace follows a hold that doesn't protect the field" {
   _ = run(edit record, 30, policy)
   expect record.fields.is_empty()
 }
+
+// Returns the message with which a policy is refused, or "accepted".
+fn verdict(fields: [Field]) -> Text {
+  _ = policy_of(fields) catch e { return "{e}" }
+  "accepted"
+}
+
+test "a grace can't be negative, even for a field that no hold protects" {
+  field = Field { ..phone(), held_by: each(phone().held_by, []), grace: each(days(-1), -1us) }
+  expect verdict([address(), field]) == "phone has a negative grace"
+}

@@ -70,6 +70,7 @@ fn expected_problems(fields: [Field]) -> List<PolicyProblem> {
     }
 
     problems.append(expected_of_stages(field))
+    if field.grace.micros() < 0 { problems.push(:negative_grace(field.name)) }
     for kind in field.held_by + field.paused_by {
       if not hold_kinds.has(kind) { problems.push(:undeclared_hold(field.name, kind)) }
       unused.retain(each => each != kind)
@@ -100,10 +101,14 @@ fn some_of(edit rng: random.Rng, names: [Text]) -> List<Text> {
   List.filled_by(rng.below(3), _ => name_from(edit rng, names))
 }
 
+fn random_length(edit rng: random.Rng) -> Duration {
+  length = [0s, 1us, 1s, 24h, 24h + 1us][rng.below(5)]
+  if is_mistake(edit rng) { 0s - length } else { length }
+}
+
 fn random_limit(edit rng: random.Rng) -> Limit {
-  keep = [0s, 1us, 1s, 24h, 24h + 1us][rng.below(5)]
   Limit {
-    keep: if is_mistake(edit rng) { 0s - keep } else { keep },
+    keep: random_length(edit rng),
     after: name_from(edit rng, event_names),
     restarted_by: some_of(edit rng, event_names),
     waits: rng.below(3) == 0,
@@ -126,6 +131,7 @@ fn random_field(edit rng: random.Rng, number: Int) -> Field {
     stages,
     held_by: some_of(edit rng, hold_kinds),
     paused_by: some_of(edit rng, hold_kinds),
+    grace: random_length(edit rng),
   }
 }
 
