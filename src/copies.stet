@@ -63,7 +63,7 @@ fn source_problems(
   own_limits = derived.limits_on(stage)
   for index, limit in limits {
     invariant problems.is_empty()
-      == (has_no_other_holds(derived, origin)
+      == (is_held_no_longer(derived, origin)
         and every i in 0..index { is_matched(limits[i], derived, stage) })
 
     if not own_limits.any(own => own.is_as_strict_as(limit)) {
@@ -79,7 +79,7 @@ fn source_problems(
 }
 
 fn hold_problems(derived: Field, origin: Field) -> List<PolicyProblem> {
-  claim result.is_empty() == has_no_other_holds(derived, origin)
+  claim result.is_empty() == is_held_no_longer(derived, origin)
 
   var problems = List<PolicyProblem>()
   for kind in derived.held_by {
@@ -92,6 +92,12 @@ fn hold_problems(derived: Field, origin: Field) -> List<PolicyProblem> {
     if not origin.paused_by.has(kind) {
       problems.push(:paused_without_source(derived.name, origin.name, kind))
     }
+  }
+
+  // A grace only follows a hold, so it's harmless on a copy that has none.
+  has_holds = not (derived.held_by.is_empty() and derived.paused_by.is_empty())
+  if has_holds and derived.grace > origin.grace {
+    problems.push(:longer_grace(derived.name, origin.name))
   }
 
   problems
@@ -221,14 +227,15 @@ internal spec fn is_tied_to(derived: Field, stage: Size, origin: Field, revealed
   origin_stage = origin.position(revealed)
   origin_stage < origin.stages.size and every i in origin_stage..origin.stages.size {
     every limit in origin.stages[i].limits {
-      is_matched(limit, derived, stage) and has_no_other_holds(derived, origin)
+      is_matched(limit, derived, stage) and is_held_no_longer(derived, origin)
     }
   }
 }
 
-spec fn has_no_other_holds(derived: Field, origin: Field) -> Bool {
+spec fn is_held_no_longer(derived: Field, origin: Field) -> Bool {
   (every kind in derived.held_by { origin.held_by.has(kind) or origin.paused_by.has(kind) })
-    and every kind in derived.paused_by { origin.paused_by.has(kind) }
+    and (every kind in derived.paused_by { origin.paused_by.has(kind) })
+    and (derived.grace <= origin.grace or derived.held_by.size + derived.paused_by.size == 0)
 }
 
 spec fn is_matched(limit: Limit, derived: Field, stage: Size) -> Bool {

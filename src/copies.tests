@@ -67,11 +67,22 @@ test "a copy can't be held or paused while its source ages" {
     == "accepted"
 }
 
+test "a copy can't have a longer grace than its source, unless no hold protects it" {
+  source = Field { ..address(), grace: 48h }
+  expect verdict([source, Field { ..label(), grace: each(0s, 48h) }]) == "accepted"
+
+  bare = Field { ..label(), held_by: [], paused_by: [], grace: 48h + 1us }
+  expect verdict([source, bare]) == "accepted"
+
+  field = each(Field { ..bare, held_by: ["lawsuit"] }, Field { ..bare, paused_by: ["dispute"] })
+  expect verdict([source, field]) == "label has a longer grace than its source address"
+}
+
 test "anything may be derived from detail that's kept for good" {
   var source = Field { ..address(), held_by: [], paused_by: [] }
   source.stages[1].limits = []
   field = Field { ..label(), stages: [Stage { name: "depot", limits: [], reveals: [town] }] }
-  expect verdict([source, field]) == "accepted"
+  expect verdict([source, Field { ..field, grace: each(0s, 48h) }]) == "accepted"
 }
 
 test "a copy of a copy is checked too" {

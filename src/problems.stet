@@ -18,6 +18,7 @@ pub type PolicyProblem =
   | held_without_source(field: Text, source: Text, kind: Text)
   | paused_without_source(field: Text, source: Text, kind: Text)
   | negative_grace(field: Text)
+  | longer_grace(field: Text, source: Text)
 
 InvalidPolicy is Shown {
   fn text(self) -> Text { @problems.map(problem => "{problem}").join("; ") }
@@ -42,6 +43,7 @@ PolicyProblem is Shown {
       :paused_without_source(field, source, kind) =>
         "the hold {kind} pauses {field}, but not its source {source}"
       :negative_grace(field) => "{field} has a negative grace"
+      :longer_grace(field, source) => "{field} has a longer grace than its source {source}"
     }
   }
 }

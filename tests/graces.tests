@@ -1,6 +1,7 @@
 // A shop that keeps an address for two more weeks after each hold.
 import ageout {
-  CannotStore, Event, Field, Hold, Kept, Limit, Plan, Policy, Record, Reduction, Stage, days,
+  CannotStore, Event, Field, Hold, Kept, Limit, Plan, Policy, Record, Reduction, Source, Stage,
+  days,
 }
 
 const month = Limit { keep: days(30), after: "delivered" }
@@ -154,4 +155,32 @@ fn verdict(fields: [Field]) -> Text {
 test "a grace can't be negative, even for a field that no hold protects" {
   field = Field { ..phone(), held_by: each(phone().held_by, []), grace: each(days(-1), -1us) }
   expect verdict([address(), field]) == "phone has a negative grace"
+}
+
+// A copy of the exact address, with the same schedule and holds.
+fn label(grace: Duration) -> Field {
+  var field = Field { ..address(), name: "label", grace }
+  field.stages[0].reveals = [Source { field: "address", stage: "exact" }]
+  field
+}
+
+data Stuck {}
+
+test "a stuck copy is kept for its own grace, and not for its source's" {
+  policy = policy_of([address(), label(grace: days(7))])
+  var record = order([lawsuit(10, 50)])
+  record.fields["label"] = kept("exact")
+  expect policy.age(edit record, day(56), (_, _, _) => fail Stuck {}).next == day(57)
+  expect record.fields.keys() == ["address", "label"]
+  expect policy.age(edit record, day(57), (_, _, _) => fail Stuck {}) fails Stuck {}
+  expect record.fields.keys() == ["address"]
+}
+
+test "a source whose time is up can't be copied, though its grace keeps it" {
+  policy = policy_of([address(), label(grace: days(14))])
+  var record = order([lawsuit(10, 50)])
+  expect policy.store(edit record, "label", "exact", day(55)) fails CannotStore {
+    problem: :source_expired(_),
+    ..,
+  }
 }

@@ -457,12 +457,13 @@ fn random_copy(edit rng: random.Rng, source: Field) -> Field {
   var derived = Field { ..source, name: "copy of {source.name}" }
   edit stage = derived.stages[rng.below(derived.stages.size)]
   stage.reveals = [Source { field: source.name, stage: "{rng.below(source.stages.size)}" }]
-  match rng.below(6) {
+  match rng.below(7) {
     0 => for edit limit in stage.limits { limit.keep = days(rng.below(8)) }
     1 => for edit limit in stage.limits { limit.restarted_by = some_of(edit rng, event_names) }
     2 => stage.limits = [random_limit(edit rng)]
     3 => derived.held_by = some_of(edit rng, hold_kinds)
     4 => for edit limit in stage.limits { limit.waits = not limit.waits }
+    5 => derived.grace = random_grace(edit rng)
     else => derived.paused_by = some_of(edit rng, hold_kinds)
   }
 

@@ -57,6 +57,10 @@ fn expected_of_copy(fields: [Field], field: Field, at: Int, source: Source) -> L
     for kind in field.paused_by.filter(each => not origin.paused_by.has(each)) {
       problems.push(:paused_without_source(field.name, origin.name, kind))
     }
+
+    for _ in field.held_by + field.paused_by {
+      if origin.grace < field.grace { problems.push(:longer_grace(field.name, origin.name)) }
+    }
   }
 
   problems
