@@ -15,7 +15,7 @@ fn field(name: Text) -> Field {
   }
 
   rough = Stage { name: "rough", limits: [Limit { keep: days(365), after: "created" }] }
-  Field { name, stages: [exact, rough], held_by: [], paused_by: ["audit"] }
+  Field { name, stages: [exact, rough], held_by: [], paused_by: ["audit"], grace: days(35) }
 }
 
 fn main() -> u8 {
@@ -32,7 +32,8 @@ fn main() -> u8 {
     Event { name: "complaint", at: day(15) },
   ])
 
-  // The values of day 5 are due on day 50, and those of day 55 on day 90.
+  // The time is up for the values of day 5 on day 50, and for those of day 55 on day 90. The
+  // audit's grace ends on day 60.
   records = List.filled_by(count, number => {
     var record = Record { ..blank, id: "{number}" }
     for name in names {
@@ -41,6 +42,9 @@ fn main() -> u8 {
 
     record
   })
+
+  early = policy.plan(records, day(59))
+  if not early.reductions.is_empty() or early.next != day(60) { return 1 }
 
   started = Clock.monotonic()
   plan = policy.plan(records, day(60))

@@ -51,6 +51,20 @@ test "many events and holds, whether the holds are apart, touch, overlap or nest
     == Plan { reductions: [], next: last_login + length + 3h }
 }
 
+test "many holds, whether their graces just reach the next hold or cover them all" {
+  grace = each(3h, 4h * many)
+  policy = Policy(["login"], ["lawsuit", "dispute"], [Field { ..field("place"), grace }])
+  var record = record_of("r", ["place"])
+  for number in reverse 0..many {
+    from = hour(4 * number)
+    record.holds.push(Hold { kind: ["lawsuit", "dispute"][number % 2], from, until: from + 1h })
+  }
+
+  last_release = hour(4 * (many - 1) + 1)
+  expect policy.age(edit record, each(hour(0), last_release), (_, _, value) => value)
+    == Plan { reductions: [], next: last_release + grace }
+}
+
 test "many fields, whether they're kept, coarsened or removed" {
   (now, reduced, left) = each((2, 0, many), (3, many, many), (9, many, 0))
   names = List.filled_by(many, number => "field {number}")
