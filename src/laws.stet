@@ -32,7 +32,7 @@ pub fn never_regains_detail(
   _ = policy.age(edit record, now, coarsen)
 }
 
-// A held field is never reduced.
+// A field is never reduced under a hold, or in its grace after one.
 pub fn held_field_is_untouched(
   policy: Policy,
   edit record: Record<Text>,
@@ -40,7 +40,7 @@ pub fn held_field_is_untouched(
   coarsen: fn(Str, Str, Text) -> Text fails Failed,
 ) {
   claim every name, field in policy.fields {
-    if is_under_hold(field, old record, now) {
+    if is_protected(field, old record, now) {
       record.fields.get(name) == (old record).fields.get(name)
     }
   }
@@ -57,7 +57,7 @@ pub fn storing_spares_held_values(
   now: Moment,
 ) {
   claim every other, field in policy.fields {
-    if (old record).fields.has(other) and is_under_hold(field, old record, now) {
+    if (old record).fields.has(other) and is_protected(field, old record, now) {
       record.fields.get(other) == (old record).fields.get(other)
     }
   }
@@ -71,8 +71,7 @@ pub fn plan_spares_held_fields(policy: Policy, records: [Record<Text>], now: Mom
     every reduction in result.reductions {
       records.any(record => record.id == reduction.record) and every record in records {
         if record.id == reduction.record {
-          policy.fields.get(reduction.field) is some(field)
-            and not is_under_hold(field, record, now)
+          policy.fields.get(reduction.field) is some(field) and not is_protected(field, record, now)
         }
       }
     }
@@ -142,9 +141,9 @@ pub fn nothing_goes_before_its_date(
 }
 
 // No detail lingers. Once a record has had no events or holds for as long as a limit that's been
-// started, and the value is that old too, a run takes the field past that limit's stage. The only
-// excuse is that `coarsen` fails on that field's own value, and even that doesn't put off its
-// removal.
+// started, and the value is that old too, a run that's outside the field's grace takes it past that
+// limit's stage. The only excuse is that `coarsen` fails on that field's own value, and even that
+// doesn't put off its removal.
 pub fn nothing_lingers(
   policy: Policy,
   edit record: Record<Text>,
@@ -160,6 +159,7 @@ pub fn nothing_lingers(
       every index, stage in field.stages {
         every limit in stage.limits {
           if now - quiet_since >= limit.keep
+              and not is_in_grace(field, old record, now)
               and has_started(limit, old record, (old record).date_of(field), quiet_since) {
             record.stage_of(field) > index
               or (fails and index < field.stages.size - 1 and is_stuck(field, record, coarsen))
@@ -187,6 +187,7 @@ pub fn nothing_lingers(
     every index, stage in field.stages {
       every limit in stage.limits {
         if now - quiet_since >= limit.keep
+            and not is_in_grace(field, record, now)
             and has_started(limit, record, record.date_of(field), quiet_since) {
           field.stage_due(record.stage_of(field), history, record.date_of(field), now) > index
         }
@@ -195,6 +196,36 @@ pub fn nothing_lingers(
   }
 
   _ = policy.age(edit record, now, coarsen)
+}
+
+// Any run that finds a field free of holds and graces takes it past every stage whose time is up,
+// whenever that was. The excuse is the same as above.
+pub fn free_field_catches_up(
+  policy: Policy,
+  edit record: Record<Text>,
+  now: Moment,
+  coarsen: fn(Str, Str, Text) -> Text fails Failed,
+) {
+  claim every _, field in policy.fields {
+    every index in 0..field.stages.size {
+      if policy.fits(old record)
+          and not is_protected(field, old record, now)
+          and field.is_past(index, (old record).history(), (old record).date_of(field), now) {
+        record.stage_of(field) > index
+          or (fails and index < field.stages.size - 1 and is_stuck(field, record, coarsen))
+      }
+    }
+  }
+
+  _ = policy.age(edit record, now, coarsen)
+}
+
+// A field with no grace is held just while it's under a hold. The claims on plans, runs and storing
+// depend on a grace only through `is_held`.
+pub proof fn no_grace_adds_nothing(field: Field, record: Record<Text>, at: Moment) {
+  require field.grace == 0s
+  claim field.is_held(record.history(), at) == is_under_hold(field, record, at)
+  claim not is_in_grace(field, record, at)
 }
 
 pub data Succeeded { punctual: Bool, late: Bool }
@@ -213,14 +244,14 @@ pub fn late_run_catches_up(
   require punctual == late, runs.all(run => run <= now)
   claim result.punctual == result.late
     or (result.punctual and any _, field in policy.fields {
-      policy.is_stuck_copy(field, old late, now, coarsen) and not is_under_hold(field, late, now)
+      policy.is_stuck_copy(field, old late, now, coarsen) and not is_protected(field, late, now)
     })
 
   claim every name, field in policy.fields {
-    if not is_under_hold(field, late, now) { punctual.fields.get(name) == late.fields.get(name) }
+    if not is_protected(field, late, now) { punctual.fields.get(name) == late.fields.get(name) }
   }
 
-  claim if every _, field in policy.fields { not is_under_hold(field, late, now) } {
+  claim if every _, field in policy.fields { not is_protected(field, late, now) } {
     punctual == late
   }
 
@@ -255,7 +286,7 @@ pub fn late_run_catches_up(
   // Both records are due to reach the same stages, and by the same values.
   spec history = late.history()
   prove every _, field in policy.fields {
-    is_under_hold(field, late, now)
+    is_protected(field, late, now)
       or policy.is_stuck_copy(field, late, now, coarsen)
       or field.stage_due(punctual.stage_of(field), history, punctual.date_of(field), now)
         == field.stage_due(late.stage_of(field), history, late.date_of(field), now)
@@ -274,6 +305,7 @@ pub fn late_run_catches_up(
     if punctual.fields.has(field.name) { punctual.date_of(field) == late.date_of(field) }
   }
 
+  proof held_when_protected(policy, late, now)
   spec start = late
   spec midway = punctual
   var succeeded = Succeeded { punctual: true, late: true }
@@ -287,7 +319,7 @@ pub fn late_run_catches_up(
   prove every name, field in policy.fields {
     if policy.fits(start)
         and policy.is_stuck_copy(field, start, now, coarsen)
-        and not is_under_hold(field, start, now) {
+        and not is_protected(field, start, now) {
       not punctual.fields.has(name) and not late.fields.has(name)
     }
   }
@@ -302,7 +334,7 @@ pub fn late_run_catches_up(
   // If `coarsen` stops any other field short in one of them, it stops it there in the other too.
   prove every _, field in policy.fields {
     if not policy.is_stuck_copy(field, start, now, coarsen)
-        and not is_under_hold(field, start, now) {
+        and not is_protected(field, start, now) {
       punctual.stage_of(field) == late.stage_of(field)
     }
   } by {
@@ -379,7 +411,7 @@ pub fn no_copy_outlasts_its_sources_time(
             (old record).date_of(derived),
             now,
           ) {
-            record.stage_of(derived) > index or is_under_hold(derived, old record, now)
+            record.stage_of(derived) > index or is_protected(derived, old record, now)
           }
         }
       }
@@ -391,13 +423,14 @@ pub fn no_copy_outlasts_its_sources_time(
       every index, stage in derived.stages {
         every source in stage.reveals {
           if is_own_time_up(policy, old record, source, now) {
-            record.stage_of(derived) > index or is_under_hold(derived, old record, now)
+            record.stage_of(derived) > index or is_protected(derived, old record, now)
           }
         }
       }
     }
   }
 
+  proof held_when_protected(policy, record, now)
   proof copies_are_no_younger(policy, record, now)
   _ = policy.age(edit record, now, coarsen)
 }
@@ -428,6 +461,29 @@ pub fn no_copy_outlives_its_source(
   _ = policy.age(edit record, now, coarsen)
 }
 
+// Once the time is up for a source's stage, no hold or grace keeps a copy of it unless one would
+// keep the source too.
+pub proof fn no_copy_is_held_without_its_source(
+  policy: Policy,
+  record: Record<Text>,
+  date: Moment?,
+  now: Moment,
+) {
+  require policy.fits(record)
+  claim every _, derived in policy.fields {
+    every stage in derived.stages {
+      every source in stage.reveals {
+        if is_time_up(policy.fields, source, record.history(), date, now)
+            and is_protected(derived, record, now) {
+          is_protected(policy.fields[source.field], record, now)
+        }
+      }
+    }
+  }
+
+  held_when_protected(policy, record, now)
+}
+
 pub type Step =
   | store(field: Text, value: Text, at: Moment)
   | run(at: Moment)
@@ -451,7 +507,7 @@ pub fn no_copy_outlasts_what_it_was_made_from(
         (old record).fields.get(source.field) is some(made_from)
           and if is_time_up(policy.fields, source, record.history(), made_from.date, now) {
             record.stage_of(policy.fields[name]) > index
-              or is_under_hold(policy.fields[name], record, now)
+              or is_protected(policy.fields[name], record, now)
           }
       }
     }
@@ -497,11 +553,11 @@ pub fn no_copy_outlasts_what_it_was_made_from(
   no_copy_outlasts_its_sources_time(policy, edit record, now, coarsen) catch _ {}
   prove identical(record.history(), history)
   prove policy.fits(record) == policy.fits(before)
-  prove is_under_hold(derived, record, now) == is_under_hold(derived, before, now)
+  prove is_protected(derived, record, now) == is_protected(derived, before, now)
   prove every index, stage in derived.stages {
     every source in stage.reveals {
       if policy.fits(before) and is_time_up(policy.fields, source, history, date, now) {
-        record.stage_of(derived) > index or is_under_hold(derived, before, now)
+        record.stage_of(derived) > index or is_protected(derived, before, now)
       }
     }
   }
@@ -559,11 +615,37 @@ spec fn has_detail(policy: Policy, record: Record<Text>, source: Source) -> Bool
     and record.stage_of(field) <= field.position(source.stage)
 }
 
+spec fn is_protected(field: Field, record: Record<Text>, at: Moment) -> Bool {
+  is_under_hold(field, record, at) or is_in_grace(field, record, at)
+}
+
 spec fn is_under_hold(field: Field, record: Record<Text>, at: Moment) -> Bool {
   any hold in record.holds {
     (field.held_by.has(hold.kind) or field.paused_by.has(hold.kind))
       and hold.from <= at
       and if hold.until is some(until) { at < until } else { true }
+  }
+}
+
+spec fn is_in_grace(field: Field, record: Record<Text>, at: Moment) -> Bool {
+  any hold in record.holds {
+    (field.held_by.has(hold.kind) or field.paused_by.has(hold.kind))
+      and hold.until is some(release)
+      and release.micros() <= at.micros() < release.micros() + field.grace.micros()
+  }
+}
+
+// The code treats a hold and its grace as one stretch of time. That comes to the same, in a record
+// whose holds don't end before they begin.
+proof fn held_when_protected(policy: Policy, record: Record<Text>, at: Moment) {
+  claim every _, field in policy.fields {
+    if field.is_held(record.history(), at) { is_protected(field, record, at) }
+  }
+
+  claim every _, field in policy.fields {
+    if policy.fits(record) and is_protected(field, record, at) {
+      field.is_held(record.history(), at)
+    }
   }
 }
 
