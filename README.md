@@ -120,6 +120,31 @@ has. Put one on a field's *last* stage, since one on an earlier stage only ends 
 Let a limit from an erasure wait, as here, if a customer may come back. Otherwise the old erasure
 removes each new value at the next run.
 
+## A grace after a hold
+Without a grace, the first run after a release reduces all that's overdue. That leaves no time for
+an appeal, or to undo a release that was entered by mistake. A field's `grace` keeps it for a fixed
+time after each hold:
+
+```stet
+address = Field { name: "address", stages, held_by: ["lawsuit"], grace: days(14) }
+```
+
+If a lawsuit is released on day 400, this address is now kept until day 414. **A field counts as
+held during its grace,** here and wherever this page speaks of a held field or value.
+- A field has no grace unless you give it one. A negative one makes the policy invalid.
+- It follows every hold in the field's `held_by` or `paused_by`, even one that's released as it
+  begins. It covers the moment of release, and not the moment when it ends.
+- The field isn't reduced, even by an erasure, whether it fell due before the release or since. It
+  catches up at the first run that's free of holds and graces, and the next time allows for that.
+- Storing over its value is refused with `:held`, as under a hold. An empty field may be filled, and
+  the new value has the rest of the grace.
+- The field's clocks run, even after a hold that paused them.
+- Each hold has its own grace, so a new one that begins by day 414 carries the protection on.
+- A copy has its own grace, which can't be longer than its source's. See "Writing a policy".
+
+**Release a hold by setting its `until`, and leave it in the record.** The grace counts from that
+moment, so a hold that's deleted has none, and a backdated release has less.
+
 ## Dates and storing
 A value's `date` says when it was collected, and coarsening keeps it. An undated value counts as
 older than any dated one, so its clocks start at their first events, whether or not they wait. A
@@ -137,8 +162,9 @@ Storing is refused in these cases. The failure is a `CannotStore`, except for an
 says why, never shows a value, and leaves the record as it was.
 - The policy has no such field.
 - The record is invalid.
-- The field has a value, and is under a hold of either kind at that moment. An empty field may be
-  filled. Only the moment that you give is checked, so an earlier one would miss a hold since then.
+- The field has a value, and is under a hold of either kind, or in its grace, at that moment. An
+  empty field may be filled. Only the moment that you give is checked, so an earlier one would miss
+  a hold since then.
 - It's a copy, and a source is absent, or is past a stage that the copy reveals, or that stage's
   time is up by the source's own date. That's so even if a hold or a late run has left it there.
 - The record would be invalid afterward, since a copy of the field would have the later date.
@@ -175,12 +201,14 @@ call `age` on the result with the same `now` and a `coarsen` that always fails, 
   there's none. Each event in `restarted_by` sets it back to zero, unless it has already expired.
   For "since the last login", name the login in both.
 - **Holds** are on a record, and protect the fields that name their kind. Under `held_by` the clocks
-  keep running, and what fell due is reduced on release. Under `paused_by` the clocks stop too.
+  keep running, and what fell due is reduced on release, or after any grace. Under `paused_by` the
+  clocks stop too.
 - **A derived field** says in each stage what it gives away, as in
   `reveals: [Source { field: "address", stage: "exact" }]`. For each limit that can end the source,
   it needs one from the same event that's no longer, has no other restarts, and waits only if the
-  source's does. It can't be held or paused by anything that doesn't do the same to the source.
-  Otherwise the policy is refused.
+  source's does. It can't be held or paused by anything that doesn't do the same to the source, and
+  if any hold protects it, its grace can't be longer than the source's. Otherwise the policy is
+  refused.
 - **To retire a field,** keep it declared, with a zero limit that doesn't wait on its last stage. If
   you drop it, every record that still has it is refused, and none of their fields age. Keep its
   stages' names, and count the limit from an event that all those records have. Take the longer
@@ -189,12 +217,14 @@ call `age` on the result with the same `now` and a `coarsen` that always fails, 
 
 ## What's proved
 - No run takes a field back to an earlier stage, brings back a removed one, or changes a date.
-- A run leaves a held field exactly as it was, and storing never replaces a value that's held at the
-  given moment. No plan names a field that's held in any of the given records with that id.
+- A run leaves a field exactly as it was under a hold or in its grace, and storing never replaces a
+  value that's held in either way at the given moment. No plan names a field that's held in any of
+  the given records with that id. A field with no grace is held only while it's under a hold.
 - A run moves every other field just past the stages whose limits have expired, counting dates,
-  waiting, restarts and pauses to the microsecond. No stage ends until a limit has had its full
-  length since both the value's date and an event that can start it. None survives a run once the
-  record has had no events or holds for as long as a limit that's started, and the value is that old.
+  waiting, restarts and pauses to the microsecond. A grace pauses nothing. No stage ends until a
+  limit has had its full length since both the value's date and an event that can start it. None
+  survives a run outside the field's grace once the record has had no events or holds for as long as
+  a limit that's started, and the value is that old.
 - The exceptions are a record that's refused, and a field on whose own value `coarsen` fails. That
   field stops just before the stage that failed, holds up no other, and is still removed on time.
   It's removed early exactly when it's a stuck copy whose source's time is up, as described above.
@@ -208,14 +238,14 @@ call `age` on the result with the same `now` and a `coarsen` that always fails, 
   any number of earlier runs followed by that one, unless the field is held at that moment. That's
   so even if runs fail. It succeeds just when the last of those would, except that it may fail
   where that one succeeds if the record had a stuck copy to remove. A held field catches up at the
-  first run after its release.
+  first run that's free of holds and graces.
 - Given the same events and holds, nothing becomes due before the reported next time, and something
   does then.
 - A policy is accepted exactly when it follows the rule for derived fields above, and has none of
   the mistakes that NOTES.md lists. It then holds just the fields, events and holds that you gave.
 - Once the time is up for a source's stage, by the copy's date or the source's, no run on a valid
   record leaves an unheld field in a stage that's declared to reveal it, whatever `coarsen` returns
-  or fails on.
+  or fails on. Nor is that field then held, unless a hold or a grace would keep the source too.
 - For a copy that `store` put there, the same goes for the date that each source had at that point,
   whatever runs, events, holds and stores in other fields have come since.
 - A run that takes a source past a stage leaves no field at all in a stage that reveals it, unless
@@ -238,6 +268,7 @@ values and dates.
 - That `coarsen` is called no more often than needed, and never for a field that's due for removal.
 - That `age` passes on the first failure, if `coarsen` fails for several fields.
 - That runs which don't yet know of later events and holds agree with a day-by-day model.
+- That fields which reveal each other, or themselves, can be set by hand.
 - Which record and problems a refusal names, that a policy's lists them all, and their wording.
   That includes the reason why storing is refused, and that it shows no value.
 - The ways given above to retire a field, and to remove stuck copies after your own reductions.
@@ -247,5 +278,5 @@ values and dates.
 Nothing checks that your `coarsen` really drops detail, that `reveals` lists every copy, or that a
 field with a limit that waits has a backstop.
 
-Planning a million records, each with five dated values, ten events and a hold, takes about two
-seconds. test/million.stet does that.
+Planning a million records, each with five dated values, ten events and a hold with a grace, takes
+about two seconds. test/million.stet does that.
