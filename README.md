@@ -208,7 +208,8 @@ call `age` on the result with the same `now` and a `coarsen` that always fails, 
   it needs one from the same event that's no longer, has no other restarts, and waits only if the
   source's does. It can't be held or paused by anything that doesn't do the same to the source, and
   if any hold protects it, its grace can't be longer than the source's. Otherwise the policy is
-  refused.
+  refused, as it is if the source isn't in it. Detail that's kept for good puts no limits on a copy,
+  or on its holds and grace.
 - **To retire a field,** keep it declared, with a zero limit that doesn't wait on its last stage. If
   you drop it, every record that still has it is refused, and none of their fields age. Keep its
   stages' names, and count the limit from an event that all those records have. Take the longer
@@ -216,52 +217,72 @@ call `age` on the result with the same `now` and a `coarsen` that always fails, 
   policy is refused.
 
 ## What's proved
+A *run* is a call of `age`. A field is *held* under a hold that it names, and in its grace after one.
+
+**Holds**
+- No run changes a held field, and no plan names a field that's held in any given record with that id.
+- `store` never replaces a value that's held at the moment that you give.
+- A field with no grace is held only while it's under a hold.
+
+**Runs**
 - No run takes a field back to an earlier stage, brings back a removed one, or changes a date.
-- A run leaves a field exactly as it was under a hold or in its grace, and storing never replaces a
-  value that's held in either way at the given moment. No plan names a field that's held in any of
-  the given records with that id. A field with no grace is held only while it's under a hold.
-- A run moves every other field just past the stages whose limits have expired, counting dates,
-  waiting, restarts and pauses to the microsecond. A grace pauses nothing. No stage ends until a
-  limit has had its full length since both the value's date and an event that can start it. None
-  survives a run outside the field's grace once the record has had no events or holds for as long as
-  a limit that's started, and the value is that old.
-- The exceptions are a record that's refused, and a field on whose own value `coarsen` fails. That
-  field stops just before the stage that failed, holds up no other, and is still removed on time.
-  It's removed early exactly when it's a stuck copy whose source's time is up, as described above.
-- No run touches a value before its date, even if it's a stuck copy.
-- A plan lists exactly the reductions that the limits call for, and no field of a record twice.
-- The value that `age` leaves in a field is what `coarsen` makes of the old one, given the field's
-  name and each stage that it enters, in order.
-- `plan`, `plan_record` and `age` refuse just the records described above, and change nothing in
-  them. On any other, `age` fails exactly when `coarsen` has stopped a field short.
-- Given the same events and holds, one late run leaves each field with the same stage and value as
-  any number of earlier runs followed by that one, unless the field is held at that moment. That's
-  so even if runs fail. It succeeds just when the last of those would, except that it may fail
-  where that one succeeds if the record had a stuck copy to remove. A held field catches up at the
-  first run that's free of holds and graces.
-- Given the same events and holds, nothing becomes due before the reported next time, and something
-  does then.
-- A policy is accepted exactly when it follows the rule for derived fields above, and has none of
-  the mistakes that NOTES.md lists. It then holds just the fields, events and holds that you gave.
-- Once the time is up for a source's stage, by the copy's date or the source's, no run on a valid
-  record leaves an unheld field in a stage that's declared to reveal it, whatever `coarsen` returns
-  or fails on. Nor is that field then held, unless a hold or a grace would keep the source too.
+- No run touches a value before its date.
+- A run takes each field that isn't held past the stages whose time is up, and no further. That
+  counts dates, waiting, restarts and pauses to the microsecond. A grace pauses nothing.
+  - Nothing goes early. No stage ends until a limit has had its full length since both the value's
+    date and an event that starts it.
+  - Nothing lingers. A limit that has started is over once its full length has passed since the
+    value's date, the record's last event and the end of all its holds. Any run after that ends its
+    stage, unless the field is in its grace.
+  - The exception is a field on whose own value `coarsen` fails. It stays in the last stage that it
+    reached, holds up no other field, and is still removed on time. It's removed early only as a
+    stuck copy, exactly as described above.
+- The value that a run leaves is what `coarsen` makes of the old one, given the field's name and each
+  stage that it enters, in order.
+- One late run leaves each field as any number of earlier runs followed by that one would, unless the
+  field is held at that moment. That's so even if there are values that `coarsen` always fails on.
+  The last run succeeds in both cases or in neither, except that only the late one may fail if there
+  was a stuck copy to remove.
+
+**Plans and the next time**
+- A plan lists exactly the reductions that are due, and no field of a record twice.
+- Once those have all been made, nothing becomes due before the next time, and something does then,
+  as long as you don't change the record. That doesn't cover a run that failed.
+
+**Copies**
+- Once the time is up for a source's stage, by the copy's date or the source's, no run leaves an
+  unheld field in a stage that's declared to reveal it, whatever `coarsen` returns or fails on. Nor
+  is that field then held, unless a hold or a grace would keep the source too.
 - For a copy that `store` put there, the same goes for the date that each source had at that point,
   whatever runs, events, holds and stores in other fields have come since.
 - A run that takes a source past a stage leaves no field at all in a stage that reveals it, unless
-  that source is itself a stuck copy that was removed before the stage's time was up.
+  that source is itself a stuck copy that was removed early.
+
+**Refusals and failures**
+- A policy is accepted exactly when it follows the rule for derived fields above, and has none of
+  the mistakes that NOTES.md lists. It then has just the fields, events and holds that you gave.
+- `plan`, `plan_record` and `age` refuse just the records described above, and change nothing in
+  them. On any other, `age` fails exactly when `coarsen` has stopped a field short.
 - `store` refuses just the cases listed above, and then changes nothing. Otherwise it leaves the
   given value in the first stage, with the date described. The record is still valid, and nothing
   else in it changes.
 - The five calls always end and never panic, as long as `coarsen` does the same and memory lasts.
 
-**Where the proofs stop.** The claims on `plan`, `plan_record`, `age` and `store` are checked for
-Text and Int values, and the laws in src/laws.stet, such as the one about late runs, for Text. They
-cover any `coarsen` that only computes its answer from its arguments, and not one that reads a
-clock, calls a service or edits a variable. (Where `stet prove` says "only for the closures and
-arguments that this program passes", that's its second proof of `age`, for the demo.) The laws are
-about `age` and `store`, so they don't cover code of yours that makes a plan's reductions, or sets
-values and dates.
+**Where the proofs stop**
+- **A record that's refused doesn't age at all,** so none of its fields or copies goes on time.
+- **The proofs are for one policy that doesn't change.** A new one may refuse records that were
+  valid. For example, adding `reveals` to a field refuses each record where it's dated later than
+  its source, until you correct that date.
+- **They cover a `coarsen` that only computes its answer from its arguments,** and not one that reads
+  a clock, calls a service or edits a variable. One that fails only now and then can make punctual
+  runs remove a stuck copy that a late run would have coarsened and kept.
+- **The rule on late runs assumes that every run sees the same events and holds,** even those still
+  to come. That runs agree when they learn of each one as it happens is only tested. One that's
+  entered late can't bring back what has gone.
+- They don't cover code of yours that makes a plan's reductions, or sets values and dates.
+- They're checked for Text values, and the claims on each call by itself for Int too. (Where
+  `stet prove` says "only for the closures and arguments that this program passes", that's its second
+  proof of `age`, for the demo.)
 
 ## What's only tested
 - The order of a plan's reductions, and that `age` and `store` keep a record's fields in order.
@@ -272,7 +293,8 @@ values and dates.
 - Which record and problems a refusal names, that a policy's lists them all, and their wording.
   That includes the reason why storing is refused, and that it shows no value.
 - The ways given above to retire a field, and to remove stuck copies after your own reductions.
-- That the work doesn't grow with the square of a history's length, or of the fields or records.
+- That a call's work on a valid policy doesn't grow with the square of a history's length, or of the
+  fields or records.
 - That `days` gives 24 hours for each day.
 
 Nothing checks that your `coarsen` really drops detail, that `reveals` lists every copy, or that a
