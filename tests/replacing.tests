@@ -1,0 +1,35 @@
+// When a new value may take the place of the one that a field has.
+import ageout { Field, Hold, Record }
+import ./shop { address, customer, day, shop, try_store }
+
+const held = "record a: can't store address, since its present value is under a hold"
+
+// An address and a phone from day 0, and a hold that begins on day 10.
+fn held_until(until: Int?, kind: Str = "lawsuit") -> Record<Text> {
+  hold = Hold { kind, from: day(10), until: until.map(number => day(number)) }
+  Record { ..customer([("address", 0), ("phone", 0)]), holds: [hold] }
+}
+
+test "a hold keeps a value from being replaced, even at a moment before it began" {
+  expect try_store(held_until(none, each("lawsuit", "audit")), "address", each(9, 12)) == held
+}
+
+test "a later hold doesn't keep a field empty, or protect one that doesn't name it" {
+  var record = held_until(none, each("lawsuit", "audit"))
+  expect try_store(record, "phone", 9) == "dated day 9"
+
+  record.fields.clear()
+  expect try_store(record, "address", 9) == "dated day 9"
+}
+
+test "a value can be replaced once the last grace has ended, and at no moment before" {
+  expect try_store(held_until(20), "address", each(9, 33)) == held
+  expect try_store(held_until(20), "address", 34) == "dated day 34"
+}
+
+test "a later hold of no length protects a value only by its grace" {
+  expect try_store(held_until(10), "address", 9) == held
+
+  no_grace = shop([Field { ..address(), grace: 0s }])
+  expect try_store(held_until(10), "address", 9, no_grace) == "dated day 9"
+}
