@@ -48,7 +48,8 @@ pub fn held_field_is_untouched(
   _ = policy.age(edit record, now, coarsen)
 }
 
-// Nor does storing lose one, whichever field it's asked to fill.
+// Nor does storing lose one that's held at the moment that it's given or at any later one,
+// whichever field it's asked to fill.
 pub fn storing_spares_held_values(
   policy: Policy,
   edit record: Record<Text>,
@@ -57,8 +58,10 @@ pub fn storing_spares_held_values(
   now: Moment,
 ) {
   claim every other, field in policy.fields {
-    if (old record).fields.has(other) and is_protected(field, old record, now) {
-      record.fields.get(other) == (old record).fields.get(other)
+    every at: Moment {
+      if now <= at and (old record).fields.has(other) and is_protected(field, old record, at) {
+        record.fields.get(other) == (old record).fields.get(other)
+      }
     }
   }
 

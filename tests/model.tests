@@ -533,7 +533,9 @@ type Outcome = stored(Record<Text>) | refused(Text)
 fn expected_store(policy: Policy, record: Record<Text>, name: Str, today: Int) -> Outcome {
   field = policy.fields.get(name) else return :refused("unknown")
   if misdated(policy, record) is not none { return :refused("invalid") }
-  if record.fields.has(name) and is_held(field, record, today) { return :refused("held") }
+  for later in today..=last_day {
+    if record.fields.has(name) and is_held(field, record, later) { return :refused("held") }
+  }
 
   var dates = List<Moment?>()
   for source in sources_of(field) {
