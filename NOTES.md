@@ -40,8 +40,8 @@ A field is *held* while it's under a hold that it names, and during its grace af
 7. No limit counts time from before a value's date.
 8. A copy is as old as the oldest value that it was made from. A record in which a copy is dated
    later than a source of it is refused. An undated value is older than any dated one.
-9. Storing never loses a held value, reduces nothing and touches no other field. A refusal changes
-   nothing, and never shows a value.
+9. Whatever moment it's given, storing never loses a value that's held then or later. It reduces
+   nothing and touches no other field. A refusal changes nothing, and never shows a value.
 10. A grace never stops a clock, and makes no difference to a field that doesn't have one.
 
 ## Other rules that a user would notice

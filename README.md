@@ -162,9 +162,9 @@ Storing is refused in these cases. The failure is a `CannotStore`, except for an
 says why, never shows a value, and leaves the record as it was.
 - The policy has no such field.
 - The record is invalid.
-- The field has a value, and is under a hold of either kind, or in its grace, at that moment. An
-  empty field may be filled. Only the moment that you give is checked, so an earlier one would miss
-  a hold since then.
+- The field has a value, and the record shows it under a hold of either kind, or in its grace, at
+  that moment or at any later one. So **a future hold blocks replacing too,** from when it's entered.
+  An empty field may be filled.
 - It's a copy, and a source is absent, or is past a stage that the copy reveals, or that stage's
   time is up by the source's own date. That's so even if a hold or a late run has left it there.
 - The record would be invalid afterward, since a copy of the field would have the later date.
@@ -221,7 +221,7 @@ A *run* is a call of `age`. A field is *held* under a hold that it names, and in
 
 **Holds**
 - No run changes a held field, and no plan names a field that's held in any given record with that id.
-- `store` never replaces a value that's held at the moment that you give.
+- `store` never replaces a value that the record shows as held, at the moment that you give or later.
 - A field with no grace is held only while it's under a hold.
 
 **Runs**

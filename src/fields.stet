@@ -1,6 +1,6 @@
 // A field's stages, and the decision about which of them it should be in.
 import ./history { History }
-import ./holds { first_free, is_covered, is_reached }
+import ./holds { first_free, is_covered, is_free_for_good, is_reached }
 import ./limits { Limit, is_as_old }
 
 // One level of detail. It ends when any of its limits expires, or any limit of a later stage does,
@@ -50,10 +50,10 @@ internal fn Field.is_beyond(self, name: Text, other: Text) -> Bool {
   stage > (@find_stage(other) else panic("the policy was checked"))
 }
 
-internal fn Field.is_free(self, history: History, now: Moment) -> Bool {
-  claim result == not @is_held(history, now)
+internal fn Field.stays_free(self, history: History, now: Moment) -> Bool {
+  claim result == not @is_held_from(history, now)
 
-  first_free(history.holds, @held_by + @paused_by, @grace, now) == now
+  is_free_for_good(history.holds, @held_by + @paused_by, @grace, now)
 }
 
 // Returns all that any of the field's stages reveals.
@@ -174,6 +174,11 @@ internal spec fn Stage.has_expired(
 internal spec fn Field.is_held(self, history: History, at: Moment) -> Bool {
   is_covered(history.holds, @held_by, @grace, at)
     or is_covered(history.holds, @paused_by, @grace, at)
+}
+
+// Whether the field is held at `from`, or at any later moment.
+internal spec fn Field.is_held_from(self, history: History, from: Moment) -> Bool {
+  any at: Moment { from <= at and @is_held(history, at) }
 }
 
 // Whether a stage's time is up, whatever holds are in force.

@@ -29,6 +29,21 @@ internal fn first_free(holds: [Hold], kinds: [Text], grace: Duration, from: Mome
   free
 }
 
+// Whether no hold is in force at `from` or at any later moment, and no grace is either.
+internal fn is_free_for_good(holds: [Hold], kinds: [Text], grace: Duration, from: Moment) -> Bool {
+  claim result == every at: Moment {
+    if from <= at { not is_covered(holds, kinds, grace, at) }
+  }
+
+  for hold in holds {
+    if not kinds.has(hold.kind) { continue }
+    until = hold.until else return false
+    if max(from, hold.from) - until < grace { return false }
+  }
+
+  true
+}
+
 // Returns the first moment by which `length` of free time has passed since `from`. Returns none if
 // that never happens.
 internal fn after_free_time(

@@ -97,7 +97,7 @@ StoreProblem is Shown {
   fn text(self) -> Text {
     match self {
       :unknown_field => "the policy has no such field"
-      :held => "its present value is under a hold"
+      :held => "its present value is held then or later, by a hold or a grace"
       :source_absent(source) => "the record doesn't have its source {source.field}"
       :source_reduced(source) => "its source {source.field} is past the stage {source.stage}"
       :source_expired(source) => "the time is up for its source {source}"

@@ -11,8 +11,8 @@ import ./records { is_later }
 // it `now`. A copy takes the earliest of its sources' dates instead, so it may be undated.
 //
 // It reduces nothing, even if the value is due at once, so run the record afterward. It's refused
-// if it would replace a held value, leave the record invalid, or copy detail that's gone or whose
-// time is up. A refusal changes nothing.
+// if it would replace a value that's held at `now` or later, leave the record invalid, or copy
+// detail that's gone or whose time is up. A refusal changes nothing.
 pub fn Policy.store<Value: Owned>(
   self,
   edit record: Record<Value>,
@@ -43,7 +43,9 @@ pub fn Policy.store<Value: Owned>(
 
   // Only a valid record can be planned.
   _ = @plan_record(record, now)
-  if record.fields.has(name) and not field.is_free(record.history(), now) {
+
+  // The caller may give a past moment, so a hold that has begun since then has to count too.
+  if record.fields.has(name) and not field.stays_free(record.history(), now) {
     decline(record.id, name, :held)
   }
 
@@ -126,7 +128,7 @@ spec fn Policy.may_store<Value: Owned>(
   now: Moment,
 ) -> Bool {
   @fits(record)
-    and not (record.fields.has(field.name) and field.is_held(record.history(), now))
+    and not (record.fields.has(field.name) and field.is_held_from(record.history(), now))
     and @has_its_sources(field, record, now)
     and every name, kept in record.fields {
       if name != field.name and @fields[name].is_copy_of(field) {

@@ -199,9 +199,9 @@ test "a held value can't be replaced until its release" {
   var record = customer([("delivered", 0)])
   record.fields["address"] = kept("exact", 0)
   record.holds.push(Hold { kind: each("lawsuit", "audit"), from: day(10), until: day(50) })
-  expect refusal(record, "address", 9) == "stored"
-  expect refusal(record, "address", each(10, 49))
-    == "record a: can't store address, since its present value is under a hold"
+  expect refusal(record, "address", each(9, 10, 49))
+    == "record a: can't store address, since "
+      + "its present value is held then or later, by a hold or a grace"
 
   store(edit record, "address", 50)
   expect run(edit record, 50) == nothing_until(140)

@@ -2,7 +2,7 @@
 import ageout { Field, Hold, Record }
 import ./shop { address, customer, day, shop, try_store }
 
-const held = "record a: can't store address, since its present value is under a hold"
+const held = "record a: can't store address, since its present value is held then or later, by a hold or a grace"
 
 // An address and a phone from day 0, and a hold that begins on day 10.
 fn held_until(until: Int?, kind: Str = "lawsuit") -> Record<Text> {

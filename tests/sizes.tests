@@ -1,6 +1,6 @@
 // Gives the package inputs that are large in each way that they can be. Any work that grows with
 // the square of their size takes longer than a test is allowed.
-import ageout { Event, Field, Hold, Kept, Limit, Plan, Policy, Record, Source, Stage }
+import ageout { CannotStore, Event, Field, Hold, Kept, Limit, Plan, Policy, Record, Source, Stage }
 
 const many = 200_000
 
@@ -63,6 +63,23 @@ test "many holds, whether their graces just reach the next hold or cover them al
   last_release = hour(4 * (many - 1) + 1)
   expect policy.age(edit record, each(hour(0), last_release), (_, _, value) => value)
     == Plan { reductions: [], next: last_release + grace }
+}
+
+test "storing looks through many holds for one that's still to come" {
+  var record = record_of("r", ["place"])
+  for number in reverse 0..many {
+    record.holds.push(Hold { kind: "lawsuit", from: hour(4 * number), until: hour(4 * number + 1) })
+  }
+
+  policy = policy_of(["place"])
+  last_hold = hour(4 * (many - 1))
+  expect policy.store(edit record, "place", 1, last_hold - 1h) fails CannotStore {
+    problem: :held,
+    ..,
+  }
+
+  policy.store(edit record, "place", 1, last_hold + 1h)
+  expect record.fields["place"].value == 1
 }
 
 test "many fields, whether they're kept, coarsened or removed" {
