@@ -487,6 +487,30 @@ pub proof fn no_copy_is_held_without_its_source(
   held_when_protected(policy, record, now)
 }
 
+// A new value is never made older than it has to be. It's dated at the moment of storing, unless it
+// takes the date of some detail that it reveals, and that has a limit.
+pub fn only_limited_detail_ages_a_copy(
+  policy: Policy,
+  edit record: Record<Text>,
+  name: Text,
+  value: Text,
+  now: Moment,
+) {
+  claim if succeeds {
+    record.fields[name].date == now or any stage in policy.fields[name].stages {
+      any source in stage.reveals {
+        policy.fields.get(source.field) is some(origin)
+          and record.fields[name].date == (old record).date_of(origin)
+          and any i in origin.position(source.stage)..origin.stages.size {
+            origin.stages[i].limits.size > 0
+          }
+      }
+    }
+  }
+
+  policy.store(edit record, name, value, now)
+}
+
 pub type Step =
   | store(field: Text, value: Text, at: Moment)
   | run(at: Moment)

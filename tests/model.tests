@@ -103,10 +103,17 @@ fn rank(date: Moment?) -> Moment { date else day(-1) }
 
 fn sources_of(field: Field) -> List<Source> { field.stages.flat_map(stage => stage.reveals) }
 
-// Returns the first copy that's dated later than a source in the record, and that source.
+// Whether there's no limit on a source's stage, or on a later one.
+fn is_kept_for_good(policy: Policy, source: Source) -> Bool {
+  from = source.stage.to_int() else panic("not a position")
+  policy.fields[source.field].stages[from..].all(stage => stage.limits.is_empty())
+}
+
+// Returns the first copy that's dated later than a source that counts, and that source.
 fn misdated(policy: Policy, record: Record<Text>) -> (Text, Text)? {
   for name, kept in record.fields {
     for source in sources_of(policy.fields[name]) {
+      if is_kept_for_good(policy, source) { continue }
       origin = record.fields.get(source.field) else continue
       if rank(kept.date) > rank(origin.date) { return (name, source.field) }
     }
@@ -415,7 +422,7 @@ test "a plan is refused for the first record that has a problem or repeats an id
   expect reported == expected
 }
 
-test "a record is refused, and left alone, just when a copy is dated later than a source" (
+test "a record is refused, and left alone, just when a copy is later than a source that counts" (
   seed: u64,
 ) {
   var rng = random.new(seed)
@@ -542,7 +549,7 @@ fn expected_store(policy: Policy, record: Record<Text>, name: Str, today: Int) -
     kept = record.fields.get(source.field) else return :refused("absent {source}")
     if kept.stage > source.stage { return :refused("reduced {source}") }
     if is_time_up(policy, source, record, kept.date, today) { return :refused("expired {source}") }
-    dates.push(kept.date)
+    if not is_kept_for_good(policy, source) { dates.push(kept.date) }
   }
 
   if dates.is_empty() { dates.push(day(today)) }
@@ -584,7 +591,7 @@ fn try_store(policy: Policy, before: Record<Text>, name: Str, today: Int) -> Out
 }
 
 test "storing agrees with the model" {
-  var rng = random.new(1), seen = Map<Text, Int>(), mixed = 0
+  var rng = random.new(1), seen = Map<Text, Int>(), mixed = 0, younger = 0
   for _ in 0..400 {
     policy = random_policy_with_many_sources(edit rng)
     for _ in 0..5 {
@@ -600,19 +607,20 @@ test "storing agrees with the model" {
         expect outcome == expected_store(policy, record, name, today)
         match outcome {
           :refused(reason) => seen.increment(reason.cut(' ').0)
-          :stored(_) => {
+          :stored(after) => {
             dates = sources_of(policy.fields[name]).map(source => date_in(record, source.field))
             if dates.any(date => date != dates[0]) { mixed += 1 }
+            if dates.any(date => rank(date) < rank(date_in(after, name))) { younger += 1 }
           }
         }
       }
     }
   }
 
-  // The test would say little unless it met each refusal, and copies of sources with different
-  // dates.
+  // The test would say little unless it met each refusal, copies of sources with different dates,
+  // and copies that are younger than a source.
   expect seen.size == 7 and seen.all((_, count) => count >= 20)
-  expect mixed >= 20
+  expect mixed >= 20 and younger >= 20
 }
 
 // It remembers the values that each copy was really made from, which a record doesn't.
