@@ -18,7 +18,7 @@ The owner has settled these:
 - **An unknown name stops a whole record,** since it may be a misspelled hold or restart. So a field
   that's retired stays declared, with a zero limit on its last stage that doesn't wait.
 - **Fields that reveal each other, or themselves, are set by hand.** A copy needs its sources, so
-  `store` can't fill the first of them or give them a new date.
+  `store` can't fill the first of them, or give them a new date if they count toward each other's.
 
 ## Rules that must always hold
 A field is *held* while it's under a hold that it names, and during its grace after each one.
@@ -38,8 +38,9 @@ A field is *held* while it's under a hold that it names, and during its grace af
    copy's date or the source's, no run on a valid record leaves an unheld field in a stage that
    reveals it, whatever `coarsen` does. A copy that's stuck in that stage, or before it, is removed.
 7. No limit counts time from before a value's date.
-8. A copy is as old as the oldest value that it was made from. A record in which a copy is dated
-   later than a source of it is refused. An undated value is older than any dated one.
+8. A copy is as old as the oldest value that it was made from, among the sources that count. One
+   counts unless all that the copy reveals of it is kept for good. A record in which a copy is dated
+   later than a source that counts is refused. An undated value is older than any dated one.
 9. Whatever moment it's given, storing never loses a value that's held then or later. It reduces
    nothing and touches no other field. A refusal changes nothing, and never shows a value.
 10. A grace never stops a clock, and makes no difference to a field that doesn't have one.
@@ -58,7 +59,7 @@ A field is *held* while it's under a hold that it names, and during its grace af
   a date alone doesn't start one.
 - Events, holds and values that are dated in the future count toward the next time, but not toward
   what's due. So not even an erasure removes a value before its date.
-- A copy takes its sources' earliest date even if that's after the moment of storing.
+- A copy takes the earliest date of the sources that count, even if that's after the moment of storing.
 - Storing is refused for an invalid record even if the new value would have mended it.
 - If there are several reasons not to store, the first in README.md's list is given. A copy's sources
   are tried in the order that they're declared.

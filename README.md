@@ -64,10 +64,10 @@ field. If a field can get a new value, see "A customer who moves".
 | `policy.store(edit record, field, value, now)` | Puts a new value in a field, with a date from which it ages. |
 
 The last four fail with `InvalidRecord` if a record has a field, stage, event or hold that the policy
-doesn't know, a hold that ends before it begins, or both a copy and a source of it where the copy's
-date is the later. Such a record isn't changed. `plan` also fails with it if an id repeats, whether
-or not anything is due. Ids are compared exactly, a repeat counts against the later record, and the
-first record with any problem is the one reported.
+doesn't know, a hold that ends before it begins, or a copy that's dated later than a source that
+counts toward its date (see "Dates and storing"). Such a record isn't changed. `plan` also fails with
+it if an id repeats, whether or not anything is due. Ids are compared exactly, a repeat counts
+against the later record, and the first record with any problem is the one reported.
 
 If you make a plan's reductions yourself, do it in the transaction that read the records, or a hold
 or a new value could arrive in between. Coarsen through each stage in a reduction's `via`, and then
@@ -154,9 +154,16 @@ hold protects a value even if it began before the date.
 the moment that you give. It reduces nothing, even if the value is due at once, so run the record
 afterward. It touches no other field, and the copies of a replaced value keep their dates.
 
-**A copy is as old as the oldest value that it was made from.** So `store` gives it the earliest of
-its sources' dates, which may be none. Its sources are all those that any of its stages reveals.
-Make it from the values that the record has now, since those are the dates that it gets.
+**A copy is as old as the oldest of its sources that count.** Its sources are all those that any of
+its stages reveals. One doesn't count if all that the copy reveals of it is kept for good, with no
+limit on that stage or a later one. `store` gives the copy the earliest date of those that count,
+which may be none, or the moment of storing if no source counts. Make it from the values that the
+record has now, since those are the dates that it gets.
+
+So a label that reveals a name from day 0, which is kept for good, and an address from day 400 is
+dated day 400. But **an old source with any limit still counts, and can make a new copy due at
+once.** Give that name a limit of 800 days, or only one from an erasure, and the label is dated day
+0. If it lasts 30 days from a delivery, and there was one on day 0, the next run removes it.
 
 Storing is refused in these cases. The failure is a `CannotStore`, except for an invalid record. It
 says why, never shows a value, and leaves the record as it was.
@@ -166,16 +173,19 @@ says why, never shows a value, and leaves the record as it was.
   that moment or at any later one. So **a future hold blocks replacing too,** from when it's entered.
   An empty field may be filled.
 - It's a copy, and a source is absent, or is past a stage that the copy reveals, or that stage's
-  time is up by the source's own date. That's so even if a hold or a late run has left it there.
-- The record would be invalid afterward, since a copy of the field would have the later date.
+  time is up by the source's own date. That's so even if a hold or a late run has left it there, or
+  the source doesn't count toward the date.
+- The record would be invalid afterward, since the field counts toward the date of a copy, which
+  would be the later.
 
 You may still set values and dates yourself, as in `Kept { stage, value, date }`. Nothing then stops
 you from replacing a held value.
 
 **Set the values by hand for fields that reveal each other, or themselves.** Each counts as a copy,
-so `store` can't fill the first of them or give them a new date. Give those that reveal each other
-the same date, or the record is invalid. To store them instead, have only the one that's made from
-the other declare what it reveals, and don't have a field reveal itself.
+so `store` can't fill the first of them. Unless what they reveal is kept for good, it can't give them
+a new date either, and those that reveal each other need the same date, or the record is invalid. To
+store them instead, have only the one that's made from the other declare what it reveals, and don't
+have a field reveal itself.
 
 ## When `coarsen` fails
 The field stays in the last stage that it reached. But **a stuck copy is removed** if that stage, or
@@ -255,6 +265,7 @@ A *run* is a call of `age`. A field is *held* under a hold that it names, and in
   is that field then held, unless a hold or a grace would keep the source too.
 - For a copy that `store` put there, the same goes for the date that each source had at that point,
   whatever runs, events, holds and stores in other fields have come since.
+- `store` dates a value at the moment that you give, unless it takes the date of a source that counts.
 - A run that takes a source past a stage leaves no field at all in a stage that reveals it, unless
   that source is itself a stuck copy that was removed early.
 
@@ -271,8 +282,8 @@ A *run* is a call of `age`. A field is *held* under a hold that it names, and in
 **Where the proofs stop**
 - **A record that's refused doesn't age at all,** so none of its fields or copies goes on time.
 - **The proofs are for one policy that doesn't change.** A new one may refuse records that were
-  valid. For example, adding `reveals` to a field refuses each record where it's dated later than
-  its source, until you correct that date.
+  valid. For example, adding `reveals` to a field, or a limit to a source that was kept for good,
+  refuses each record where the copy is dated later than that source, until you correct that date.
 - **They cover a `coarsen` that only computes its answer from its arguments,** and not one that reads
   a clock, calls a service or edits a variable. One that fails only now and then can make punctual
   runs remove a stuck copy that a late run would have coarsened and kept.

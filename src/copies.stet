@@ -103,19 +103,22 @@ fn hold_problems(derived: Field, origin: Field) -> List<PolicyProblem> {
   problems
 }
 
-// Returns a source of `derived` that the record has, and that's older than `date`. A copy with that
-// date would outlive it.
+// Returns a source of `derived` that counts toward its date, and that's older than `date` in this
+// record. A copy with that date would outlive it.
 internal fn older_source<Value: Owned>(
+  fields: Map<Text, Field>,
   derived: Field,
   date: Moment?,
   record: Record<Value>,
 ) -> Text? {
-  claim (result is none) == is_as_old_as_its_sources(derived, date, record)
+  proved require follows_its_sources(fields, derived)
+  claim (result is none) == is_as_old_as_its_sources(fields, derived, date, record)
 
   if date is none { return none }
   for stage in derived.stages {
     for source in stage.reveals {
-      if record.fields.get(source.field) is some(kept) and is_later(date, kept.date) {
+      kept = record.fields.get(source.field) else continue
+      if is_later(date, kept.date) and fields[source.field].can_run_out(source.stage) {
         return source.field
       }
     }
@@ -148,14 +151,38 @@ internal fn reveals_expired_source(
 
 // The claims are written in these terms.
 
+// Whether a source counts toward a copy's date. One that's kept for good doesn't, since nothing can
+// outlive it.
+internal spec fn counts(fields: Map<Text, Field>, source: Source) -> Bool {
+  fields.get(source.field) is some(origin) and origin.has_limit(origin.position(source.stage))
+}
+
+// Whether any source counts toward a field's date.
+internal spec fn is_dated_by_a_source(fields: Map<Text, Field>, derived: Field) -> Bool {
+  any stage in derived.stages {
+    any source in stage.reveals { counts(fields, source) }
+  }
+}
+
+// Whether `origin` is one that does.
+internal spec fn is_dated_by(fields: Map<Text, Field>, derived: Field, origin: Field) -> Bool {
+  any stage in derived.stages {
+    any source in stage.reveals { source.field == origin.name and counts(fields, source) }
+  }
+}
+
+// Whether a date is no later than that of any source that counts, and that the record has.
 internal spec fn is_as_old_as_its_sources<Value: Owned>(
+  fields: Map<Text, Field>,
   derived: Field,
   date: Moment?,
   record: Record<Value>,
 ) -> Bool {
   every stage in derived.stages {
     every source in stage.reveals {
-      if record.fields.get(source.field) is some(kept) { is_as_old(date, kept.date) }
+      if counts(fields, source) and record.fields.get(source.field) is some(kept) {
+        is_as_old(date, kept.date)
+      }
     }
   }
 }

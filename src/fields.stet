@@ -123,6 +123,15 @@ internal fn Field.review(
   Review { stage, next: first_free(history.holds, kinds, @grace, max(deadline, now)) }
 }
 
+// Whether any limit can end the named stage. If none can, its detail is kept for good.
+internal fn Field.can_run_out(self, name: Text) -> Bool {
+  proved require @position(name) < @stages.size
+  claim result == @has_limit(@position(name))
+
+  first = @find_stage(name) else panic("the policy was checked")
+  @stages[first..].any(stage => not stage.limits.is_empty())
+}
+
 // Whether a limit that ends the named stage has expired, even if a hold keeps the field there.
 internal fn Field.has_run_out(
   self,
@@ -225,14 +234,9 @@ internal spec fn Field.stage_due(
   }
 }
 
-internal spec fn Field.is_copy(self) -> Bool {
-  any stage in @stages { stage.reveals.size > 0 }
-}
-
-internal spec fn Field.is_copy_of(self, origin: Field) -> Bool {
-  any stage in @stages {
-    any source in stage.reveals { source.field == origin.name }
-  }
+// Whether there's a limit on a stage, or on a later one.
+internal spec fn Field.has_limit(self, stage: Size) -> Bool {
+  any i in stage..@stages.size { @stages[i].limits.size > 0 }
 }
 
 // The position of a stage, where none stands for removal and comes last.

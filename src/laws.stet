@@ -618,7 +618,7 @@ spec fn is_own_time_up(policy: Policy, record: Record<Text>, source: Source, now
     and is_time_up(policy.fields, source, record.history(), kept.date, now)
 }
 
-// A copy is at least as old as its source, so by its date the time is up no later.
+// A copy is at least as old as any source whose time can be up, so by its date it's up no later.
 proof fn copies_are_no_younger(policy: Policy, record: Record<Text>, now: Moment) {
   claim every _, derived in policy.fields {
     every stage in derived.stages {

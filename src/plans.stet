@@ -144,7 +144,7 @@ pub fn Policy.plan_record<Value: Owned>(self, record: Record<Value>, now: Moment
 
     field = @fields.get(name) else refuse(record.id, :unknown_field(name))
     current = field.find_stage(kept.stage) else refuse(record.id, :unknown_stage(name, kept.stage))
-    if older_source(field, kept.date, record) is some(source) {
+    if older_source(@fields, field, kept.date, record) is some(source) {
       refuse(record.id, :later_than_source(name, source))
     }
 
@@ -188,7 +188,7 @@ fn refuse(record: Str, take problem: RecordProblem) -> never {
 // The claims are written in these terms.
 
 // Whether the policy knows every name in a record, its holds make sense, and no copy in it is dated
-// later than a source.
+// later than a source that counts.
 internal spec fn Policy.fits<Value: Owned>(self, record: Record<Value>) -> Bool {
   @fits_history(record) and every name, kept in record.fields { @fits_field(record, name, kept) }
 }
@@ -199,7 +199,8 @@ spec fn Policy.fits_field<Value: Owned>(
   name: Text,
   kept: Kept<Value>,
 ) -> Bool {
-  @has_stage(name, kept.stage) and is_as_old_as_its_sources(@fields[name], kept.date, record)
+  @has_stage(name, kept.stage)
+    and is_as_old_as_its_sources(@fields, @fields[name], kept.date, record)
 }
 
 spec fn Policy.fits_history<Value: Owned>(self, record: Record<Value>) -> Bool {

@@ -1,14 +1,15 @@
 // Puts a new value in a field of a record, with the date from which it ages.
 part of policy
 
-import ./copies { is_time_up }
+import ./copies { counts, is_dated_by, is_dated_by_a_source, is_time_up }
 import ./fields { Source }
 import ./limits { is_as_old }
 import ./problems { CannotStore, StoreProblem }
 import ./records { is_later }
 
 // Stores a value in the first stage of the named field, in place of whatever was there, and dates
-// it `now`. A copy takes the earliest of its sources' dates instead, so it may be undated.
+// it `now`. A copy takes the earliest of its sources' dates instead, so it may be undated. But a
+// source doesn't count if all that the copy reveals of it is kept for good.
 //
 // It reduces nothing, even if the value is due at once, so run the record afterward. It's refused
 // if it would replace a value that's held at `now` or later, leave the record invalid, or copy
@@ -36,7 +37,7 @@ pub fn Policy.store<Value: Owned>(
     record.fields.get(name) is some(kept)
       and kept.stage == @fields[name].stages[0].name
       and identical(kept.value, old value)
-      and is_date_for(@fields[name], before, now, kept.date)
+      and @is_date_for(@fields[name], before, now, kept.date)
   }
 
   field = @fields.get(name) else decline(record.id, name, :unknown_field)
@@ -62,20 +63,25 @@ fn Policy.date_for<Value: Owned>(self, field: Field, record: Record<Value>, now:
     fails CannotStore {
   proved require @fits(record) and follows_its_sources(@fields, field)
   claim succeeds == @has_its_sources(field, record, now)
-  claim if succeeds { is_date_for(field, record, now, result) }
+  claim if succeeds { @is_date_for(field, record, now, result) }
 
   sources = field.sources()
   history = record.history()
-  var date: Moment? = now
+  var date: Moment? = now, is_inherited = false
   for index, source in sources {
     invariant every i in 0..index {
-      @can_copy(sources[i], record, now) and is_as_old(date, record.fields[sources[i].field].date)
+      @can_copy(sources[i], record, now)
+        and if counts(@fields, sources[i]) {
+          is_inherited and is_as_old(date, record.fields[sources[i].field].date)
+        }
     }
 
-    invariant if index == 0 {
-      date == now
+    invariant if is_inherited {
+      any i in 0..index {
+        counts(@fields, sources[i]) and date == record.fields[sources[i].field].date
+      }
     } else {
-      any i in 0..index { date == record.fields[sources[i].field].date }
+      date == now
     }
 
     kept =
@@ -89,27 +95,34 @@ fn Policy.date_for<Value: Owned>(self, field: Field, record: Record<Value>, now:
       decline(record.id, field.name, :source_expired(source))
     }
 
-    if index == 0 or is_later(date, kept.date) { date = kept.date }
+    if not origin.can_run_out(source.stage) { continue }
+    if not is_inherited or is_later(date, kept.date) { date = kept.date }
+    is_inherited = true
   }
 
   date
 }
 
-// Returns another field of the record that's a copy of this one, and is dated later than `date`.
+// Returns another field of the record that takes its date from this one, and is dated later than
+// `date`.
 fn Policy.later_copy<Value: Owned>(
   self,
   field: Field,
   date: Moment?,
   record: Record<Value>,
 ) -> Text? {
-  proved require @fits(record)
+  proved require @fits(record) and @fields.get(field.name) == field
   claim (result is none) == every name, kept in record.fields {
-    if name != field.name and @fields[name].is_copy_of(field) { is_as_old(kept.date, date) }
+    if name != field.name and is_dated_by(@fields, @fields[name], field) {
+      is_as_old(kept.date, date)
+    }
   }
 
   for name, kept in record.fields {
     if name == field.name or not is_later(kept.date, date) { continue }
-    if @fields[name].sources().any(source => source.field == field.name) { return name }
+    for source in @fields[name].sources() {
+      if source.field == field.name and field.can_run_out(source.stage) { return name }
+    }
   }
 
   none
@@ -131,9 +144,9 @@ spec fn Policy.may_store<Value: Owned>(
     and not (record.fields.has(field.name) and field.is_held_from(record.history(), now))
     and @has_its_sources(field, record, now)
     and every name, kept in record.fields {
-      if name != field.name and @fields[name].is_copy_of(field) {
-        if field.is_copy() {
-          is_as_old_as_its_sources(field, kept.date, record)
+      if name != field.name and is_dated_by(@fields, @fields[name], field) {
+        if is_dated_by_a_source(@fields, field) {
+          is_as_old_as_its_sources(@fields, field, kept.date, record)
         } else {
           is_as_old(kept.date, now)
         }
@@ -165,17 +178,21 @@ spec fn Policy.can_copy<Value: Owned>(
     and not is_time_up(@fields, source, record.history(), kept.date, now)
 }
 
-// Whether a date is the moment of storing or, for a copy, the earliest of its sources' dates.
-spec fn is_date_for<Value: Owned>(
+// Whether a date is the earliest among the sources that count, or the moment of storing if none
+// does.
+spec fn Policy.is_date_for<Value: Owned>(
+  self,
   field: Field,
   record: Record<Value>,
   now: Moment,
   date: Moment?,
 ) -> Bool {
-  if not field.is_copy() { return date == now }
-  is_as_old_as_its_sources(field, date, record) and any stage in field.stages {
+  if not is_dated_by_a_source(@fields, field) { return date == now }
+  is_as_old_as_its_sources(@fields, field, date, record) and any stage in field.stages {
     any source in stage.reveals {
-      record.fields.get(source.field) is some(kept) and kept.date == date
+      counts(@fields, source)
+        and record.fields.get(source.field) is some(kept)
+        and kept.date == date
     }
   }
 }

@@ -86,6 +86,15 @@ test "a copy may be dated later only than a source that doesn't count" {
   }
 }
 
+test "a source that doesn't count can't be past what the copy reveals" {
+  var source = address(), derived = label(), record = moved()
+  for edit stage in source.stages[1..] { stage.limits = [] }
+  derived.stages[0].reveals = [Source { field: "address", stage: "town" }]
+  record.fields["address"].stage = "county"
+  expect try_store(record, "label", 401, shop([source, derived]))
+    == "record a: can't store label, since its source address is past the stage town"
+}
+
 test "a source that doesn't count may be given a date before its copy's" {
   expect try_store(customer([("address", 400), ("label", 400)]), "name", 5) == "dated day 5"
 }
