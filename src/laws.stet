@@ -83,6 +83,23 @@ pub fn plan_spares_held_fields(policy: Policy, records: [Record<Text>], now: Mom
   policy.plan(records, now)
 }
 
+// Storing never loses a value to an older one, whatever moment it's given.
+pub fn storing_spares_newer_values(
+  policy: Policy,
+  edit record: Record<Text>,
+  name: Text,
+  value: Text,
+  now: Moment,
+) {
+  claim every other, was in (old record).fields {
+    record.fields.get(other) is some(kept) and if was.date is some(date) {
+      kept.date is some(new_date) and date <= new_date
+    }
+  }
+
+  policy.store(edit record, name, value, now)
+}
+
 // No detail is lost early. A field only leaves a stage if a limit on it, or on a later one, has had
 // its full length since both the value's date and an event that starts it. The only exception is a
 // stuck copy whose source's time is up, and the run that removes one fails.

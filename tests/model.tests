@@ -562,6 +562,8 @@ fn expected_store(policy: Policy, record: Record<Text>, name: Str, today: Int) -
 
   if misdated(policy, after) is some((other, _)) {
     :refused("later {other}")
+  } else if rank(date_in(after, name)) < rank(date_in(record, name)) {
+    :refused("newer")
   } else {
     :stored(after)
   }
@@ -619,7 +621,7 @@ test "storing agrees with the model" {
 
   // The test would say little unless it met each refusal, copies of sources with different dates,
   // and copies that are younger than a source.
-  expect seen.size == 7 and seen.all((_, count) => count >= 20)
+  expect seen.size == 8 and seen.all((_, count) => count >= 20)
   expect mixed >= 20 and younger >= 20
 }
 
