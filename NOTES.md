@@ -41,8 +41,9 @@ A field is *held* while it's under a hold that it names, and during its grace af
 8. A copy is as old as the oldest value that it was made from, among the sources that count. One
    counts unless all that the copy reveals of it is kept for good. A record in which a copy is dated
    later than a source that counts is refused. An undated value is older than any dated one.
-9. Whatever moment it's given, storing never loses a value that's held then or later. It reduces
-   nothing and touches no other field. A refusal changes nothing, and never shows a value.
+9. Whatever moment it's given, storing never loses a value that's held then or later, or that's newer
+   than its replacement. It reduces nothing and touches no other field. A refusal changes nothing,
+   and never shows a value.
 10. A grace never stops a clock, and makes no difference to a field that doesn't have one.
 
 ## Other rules that a user would notice

@@ -177,6 +177,12 @@ says why, never shows a value, and leaves the record as it was.
   the source doesn't count toward the date.
 - The record would be invalid afterward, since the field counts toward the date of a copy, which
   would be the later.
+- The field has a value with a later date than the new one would get. An equal date is allowed. This
+  reason, `:newer_value`, is given only if no other applies.
+
+**A mistaken future date has to be corrected by hand,** since it blocks even an erasure. No run
+touches a value before its date, and `store` won't replace it with one that's dated earlier. Set its
+`date` in the record, and that of each copy which took it.
 
 You may still set values and dates yourself, as in `Kept { stage, value, date }`. Nothing then stops
 you from replacing a held value.
@@ -274,6 +280,7 @@ A *run* is a call of `age`. A field is *held* under a hold that it names, and in
   the mistakes that NOTES.md lists. It then has just the fields, events and holds that you gave.
 - `plan`, `plan_record` and `age` refuse just the records described above, and change nothing in
   them. On any other, `age` fails exactly when `coarsen` has stopped a field short.
+- `store` never replaces a value with one that has an earlier date, or a dated one with an undated one.
 - `store` refuses just the cases listed above, and then changes nothing. Otherwise it leaves the
   given value in the first stage, with the date described. The record is still valid, and nothing
   else in it changes.

@@ -92,9 +92,8 @@ pub fn storing_spares_newer_values(
   now: Moment,
 ) {
   claim every other, was in (old record).fields {
-    record.fields.get(other) is some(kept) and if was.date is some(date) {
-      kept.date is some(new_date) and date <= new_date
-    }
+    record.fields.get(other) is some(kept)
+      and if was.date is some(date) { kept.date is some(new_date) and date <= new_date }
   }
 
   policy.store(edit record, name, value, now)

@@ -88,6 +88,7 @@ pub type StoreProblem =
   | source_reduced(source: Source)
   | source_expired(source: Source)
   | later_copy(field: Text)
+  | newer_value
 
 CannotStore is Shown {
   fn text(self) -> Text { "record {@record}: can't store {@field}, since {@problem}" }
@@ -102,6 +103,7 @@ StoreProblem is Shown {
       :source_reduced(source) => "its source {source.field} is past the stage {source.stage}"
       :source_expired(source) => "the time is up for its source {source}"
       :later_copy(field) => "its copy {field} would be dated later"
+      :newer_value => "its present value has a later date"
     }
   }
 }

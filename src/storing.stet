@@ -12,8 +12,8 @@ import ./records { is_later }
 // source doesn't count if all that the copy reveals of it is kept for good.
 //
 // It reduces nothing, even if the value is due at once, so run the record afterward. It's refused
-// if it would replace a value that's held at `now` or later, leave the record invalid, or copy
-// detail that's gone or whose time is up. A refusal changes nothing.
+// if it would replace a value that's held at `now` or later, replace a newer value, leave the
+// record invalid, or copy detail that's gone or whose time is up. A refusal changes nothing.
 pub fn Policy.store<Value: Owned>(
   self,
   edit record: Record<Value>,
@@ -53,6 +53,10 @@ pub fn Policy.store<Value: Owned>(
   date = @date_for(field, record, now)
   if @later_copy(field, date, record) is some(other) {
     decline(record.id, name, :later_copy(other))
+  }
+
+  if record.fields.get(name) is some(kept) and is_later(kept.date, date) {
+    decline(record.id, name, :newer_value)
   }
 
   record.fields[name] = Kept { stage: field.stages[0].name, value, date }
@@ -144,7 +148,8 @@ spec fn Policy.may_store<Value: Owned>(
     and not (record.fields.has(field.name) and field.is_held_from(record.history(), now))
     and @has_its_sources(field, record, now)
     and every name, kept in record.fields {
-      if name != field.name and is_dated_by(@fields, @fields[name], field) {
+      // Neither the value that's replaced nor a copy that it dates may be later than the new one.
+      if name == field.name or is_dated_by(@fields, @fields[name], field) {
         if is_dated_by_a_source(@fields, field) {
           is_as_old_as_its_sources(@fields, field, kept.date, record)
         } else {

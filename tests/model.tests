@@ -582,6 +582,7 @@ fn try_store(policy: Policy, before: Record<Text>, name: Str, today: Int) -> Out
         :source_reduced(source) => "reduced {source}"
         :source_expired(source) => "expired {source}"
         :later_copy(other) => "later {other}"
+        :newer_value => "newer"
       }
     })
   }
