@@ -134,8 +134,8 @@ fn kept_at(field: Field, record: Record<Text>, stage: Int) -> Kept<Text>? {
   Kept { stage: "{stage}", value, date: date_in(record, field.name) }
 }
 
-fn expected_reduction(field: Field, record: Record<Text>, today: Int) -> Reduction? {
-  (from, to) = (first_stage(field, record), stage_after_late_run(field, record, today))
+fn reduction_to(field: Field, record: Record<Text>, to: Int) -> Reduction? {
+  from = first_stage(field, record)
   if from == to { return none }
 
   var reduction = Reduction { record: record.id, field: field.name, from: "{from}", to: none }
@@ -153,9 +153,9 @@ fn expected_plan(policy: Policy, records: [Record<Text>], today: Int) -> Plan {
   for record in records {
     for name, _ in record.fields {
       field = policy.fields[name]
-      if expected_reduction(field, record, today) is some(reduction) { reductions.push(reduction) }
-
       reached = stage_after_late_run(field, record, today)
+      if reduction_to(field, record, reached) is some(reduction) { reductions.push(reduction) }
+
       for later, stage in stage_by_day(field, record) {
         if later > today and stage > reached and not is_held(field, record, later) {
           changes.push(day(later))
@@ -383,6 +383,43 @@ test "values that can't be coarsened hold up nothing else, in daily runs or a la
       field => stage_after_late_run(field, start, today),
     )
   }
+}
+
+// Fails on about one call in three, so the same value may get further in the next run.
+fn unreliable(edit rng: random.Rng, field: Str, stage: Str, value: Text) -> Text {
+  if rng.below(3) == 0 { fail Refused { field } }
+  coarsen(field, stage, value)
+}
+
+// The reductions that lead from one record to the other, in the order of the first.
+fn differences(policy: Policy, before: Record<Text>, after: Record<Text>) -> List<Reduction> {
+  before.fields.filter_map((name, _) => {
+    reduction_to(policy.fields[name], before, first_stage(policy.fields[name], after))
+  })
+}
+
+test "a run reports exactly its changes, whenever coarsen fails" {
+  var rng = random.new(1), stopped_short = 0, removed_early = 0
+  for _ in 0..400 {
+    policy = random_policy_with_copies(edit rng)
+    var record = random_record(edit rng, policy)
+    for today in 0..=last_day by 8 {
+      before = record
+      made = policy.age(edit record, day(today), (field, stage, value) => {
+        unreliable(edit rng, field, stage, value)
+      }).reductions catch Refused(_) {
+        []
+      }
+
+      expect made == differences(policy, before, record)
+      planned = expected_plan(policy, [before], today).reductions
+      stopped_short += made.count(each => each.to is not none and not planned.has(each))
+      removed_early += made.count(each => each.to is none and not planned.has(each))
+    }
+  }
+
+  // The test would say little unless runs strayed from their plans in both ways.
+  expect stopped_short >= 20 and removed_early >= 20
 }
 
 test "a plan for several records agrees with the model, and needs no values" (seed: u64) {
