@@ -45,6 +45,7 @@ A field is *held* while it's under a hold that it names, and during its grace af
    than its replacement. It reduces nothing and touches no other field. A refusal changes nothing,
    and never shows a value.
 10. A grace never stops a clock, and makes no difference to a field that doesn't have one.
+11. The reductions that a run reports as made are exactly its changes to the record, even if it fails.
 
 ## Other rules that a user would notice
 - A limit expires at exactly its deadline. A restart at that same moment is too late.

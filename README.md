@@ -59,11 +59,12 @@ field. If a field can get a new value, see "A customer who moves".
 |-|-|
 | `Policy(events, holds, fields)` | Checks a policy, and fails with `InvalidPolicy`, which lists every problem. |
 | `policy.age(edit record, now, coarsen)` | Makes the reductions that are due, and returns them with the next time. If `coarsen` fails, that field stays in the last stage that it reached, unless it's a stuck copy (see below), and `age` passes the failure on once the other fields are done. |
+| `policy.age_and_report(edit record, now, coarsen, edit made)` | Does just the same, and adds the reductions that it really made to the list `made`, even if it then fails. See "Logging what a run did". |
 | `policy.plan(records, now)` | Returns what's due and the next time, and changes nothing. It never reads a value, so a `Record<()>` will do. |
 | `policy.plan_record(record, now)` | The same for one record, so that one bad record needn't stop the rest. |
 | `policy.store(edit record, field, value, now)` | Puts a new value in a field, with a date from which it ages. |
 
-The last four fail with `InvalidRecord` if a record has a field, stage, event or hold that the policy
+The last five fail with `InvalidRecord` if a record has a field, stage, event or hold that the policy
 doesn't know, a hold that ends before it begins, or a copy that's dated later than a source that
 counts toward its date (see "Dates and storing"). Such a record isn't changed. `plan` also fails with
 it if an id repeats, whether or not anything is due. Ids are compared exactly, a repeat counts
@@ -206,6 +207,25 @@ shorter limit than its source if you want time to try again.
 A plan never lists these removals, since it doesn't call `coarsen`. **If you make the reductions
 yourself, follow this rule too.** You can have `age` apply it: make all the reductions that you can,
 call `age` on the result with the same `now` and a `coarsen` that always fails, and save what's left.
+
+## Logging what a run did
+When `age` fails, it returns no plan, though it may have reduced or removed other fields, and the
+next try won't list those. **To log removals, or act on them, use `age_and_report`.** Here it takes
+the place of `age` in the first example:
+
+```stet
+var made = List<Reduction>()
+_ = policy.age_and_report(edit order, now, coarsen, edit made) catch NoTown(_) {
+  Log.line("can't coarsen a field of {order.id}")  // Save it, and try again soon, as above.
+}
+
+for each in made { Log.line("{each.field}: {each.from} to {each.to else "nothing"}") }
+```
+
+It lists each field that changed, once, in the record's order, from the stage that it had to the one
+that it reached. A stuck copy that's removed is listed as a removal. For a run that succeeds, these
+are the reductions of the plan that it returns. What was in `made` already stays there, so one list
+can gather many runs.
 
 ## Writing a policy
 - **Stages** go from the most detail to the least, and the field is removed when the last ends. A

@@ -12,7 +12,8 @@ import ./copies { gives_away, reveals_expired_source }
 // If `coarsen` fails, that field stays in the last stage that it reached, and the others are still
 // brought up to date. But a copy that's stuck is removed once the time is up for a source that it
 // reveals. The first failure is then passed on, so save the record either way. Try a failed record
-// again soon, since a plan's next time doesn't allow for that.
+// again soon, since a plan's next time doesn't allow for that. To learn what a failed run changed,
+// call `age_and_report` instead.
 pub fn Policy.age<Value: Owned + Copy, E>(
   self,
   edit record: Record<Value>,

@@ -33,6 +33,11 @@ internal fn Record.history(self) -> History {
   History(@events, @holds)
 }
 
+// Returns the stage of each field, in the record's order.
+internal fn Record.stages(self) -> Map<Text, Text> {
+  Map.of_pairs(@fields.map((name, kept) => (name, kept.stage)))
+}
+
 // The position of a field's stage in this record, or the number of its stages if it's absent.
 internal spec fn Record.stage_of(self, field: Field) -> Size {
   if @fields.get(field.name) is some(kept) { field.position(kept.stage) } else { field.stages.size }

@@ -405,12 +405,22 @@ test "a run reports exactly its changes, whenever coarsen fails" {
     var record = random_record(edit rng, policy)
     for today in 0..=last_day by 8 {
       before = record
-      made = policy.age(edit record, day(today), (field, stage, value) => {
+      var twin = copy record, twin_rng = copy rng, made = List<Reduction>()
+      var failed: Text? = none, twin_failed: Text? = none
+      _ = policy.age_and_report(edit record, day(today), (field, stage, value) => {
         unreliable(edit rng, field, stage, value)
-      }).reductions catch Refused(_) {
-        []
+      }, edit made) catch Refused(e) {
+        failed = e.field
       }
 
+      // Given the same failures, `age` does just the same.
+      _ = policy.age(edit twin, day(today), (field, stage, value) => {
+        unreliable(edit twin_rng, field, stage, value)
+      }) catch Refused(e) {
+        twin_failed = e.field
+      }
+
+      expect record == twin and failed == twin_failed
       expect made == differences(policy, before, record)
       planned = expected_plan(policy, [before], today).reductions
       stopped_short += made.count(each => each.to is not none and not planned.has(each))

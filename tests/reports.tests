@@ -1,5 +1,5 @@
 // What a run says that it did, whether or not it fails.
-import ageout { Record, Reduction }
+import ageout { Event, InvalidRecord, Kept, Record, Reduction }
 import ./shop { customer, day, shop }
 
 data CannotMake { stage: Text }
@@ -9,14 +9,16 @@ data Learned { made: List<Reduction>, failed: Text? = none, next: Moment? = none
 
 // Runs a record with a `coarsen` that can't make the given stages.
 fn run(edit record: Record<Text>, today: Int, bad: [Text]) -> Learned {
-  plan = shop().age(edit record, day(today), (_, stage, _) => {
+  var made = List<Reduction>()
+  plan = shop().age_and_report(edit record, day(today), (_, stage, _) => {
     if bad.any(name => name == stage) { fail CannotMake { stage } }
     "{stage}"
-  }) catch CannotMake(e) {
-    return Learned { made: [], failed: e.stage }
+  }, edit made) catch CannotMake(e) {
+    return Learned { made, failed: e.stage }
   }
 
-  Learned { made: plan.reductions, next: plan.next }
+  expect made == plan.reductions
+  Learned { made, next: plan.next }
 }
 
 fn removal(field: Str, from: Str) -> Reduction { Reduction { record: "a", field, from, to: none } }
@@ -52,4 +54,20 @@ test "a run that succeeds reports its plan" {
     ],
     next: day(365),
   }
+}
+
+test "one list can gather several runs, and a record that's refused adds nothing to it" {
+  var record = customer([("phone", 0), ("label", 10)]), made = List<Reduction>()
+  record.events.push(Event { name: "delivered", at: day(10) })
+  _ = shop().age_and_report(edit record, day(30), (_, _, value) => value, edit made)
+
+  var invalid = copy record
+  invalid.fields[each("email", "phone")] = Kept { stage: "misspelled", value: "old" }
+  expect shop()
+    .age_and_report(edit invalid, day(40), (_, _, value) => value, edit made) fails InvalidRecord {
+      ..,
+    }
+
+  _ = shop().age_and_report(edit record, day(40), (_, _, value) => value, edit made)
+  expect made == [removal("phone", "full"), removal("label", "printed")]
 }

@@ -1,6 +1,8 @@
 // Gives the package inputs that are large in each way that they can be. Any work that grows with
 // the square of their size takes longer than a test is allowed.
-import ageout { CannotStore, Event, Field, Hold, Kept, Limit, Plan, Policy, Record, Source, Stage }
+import ageout {
+  CannotStore, Event, Field, Hold, Kept, Limit, Plan, Policy, Record, Reduction, Source, Stage,
+}
 
 const many = 200_000
 
@@ -101,8 +103,16 @@ test "many copies that can't be coarsened" {
   }
 
   policy = Policy(["login"], ["lawsuit", "dispute"], fields + [field("place")])
+  var twin = copy record, made = List<Reduction>()
   expect policy.age(edit record, hour(3), (_, _, _) => fail Stuck {}) fails Stuck {}
   expect record.fields.is_empty()
+  expect policy.age_and_report(
+    edit twin,
+    hour(3),
+    (_, _, _) => fail Stuck {},
+    edit made,
+  ) fails Stuck {}
+  expect made.size == many
 }
 
 test "many records" {
