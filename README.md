@@ -253,7 +253,8 @@ can gather many runs.
   policy is refused.
 
 ## What's proved
-A *run* is a call of `age`. A field is *held* under a hold that it names, and in its grace after one.
+A *run* is a call of `age` or `age_and_report`. A field is *held* under a hold that it names, and in
+its grace after one.
 
 **Holds**
 - No run changes a held field, and no plan names a field that's held in any given record with that id.
@@ -280,6 +281,13 @@ A *run* is a call of `age`. A field is *held* under a hold that it names, and in
   The last run succeeds in both cases or in neither, except that only the late one may fail if there
   was a stuck copy to remove.
 
+**Reports**
+- `age_and_report` leaves the same record as `age`, fails just when it does, and otherwise returns
+  the same plan.
+- It adds to your list one reduction for each field that changed in any way, from the stage that it
+  had to the one that it reached, and nothing else, even if it fails. If it succeeds, they're its
+  plan's. What was in the list stays.
+
 **Plans and the next time**
 - A plan lists exactly the reductions that are due, and no field of a record twice.
 - Once those have all been made, nothing becomes due before the next time, and something does then,
@@ -298,13 +306,13 @@ A *run* is a call of `age`. A field is *held* under a hold that it names, and in
 **Refusals and failures**
 - A policy is accepted exactly when it follows the rule for derived fields above, and has none of
   the mistakes that NOTES.md lists. It then has just the fields, events and holds that you gave.
-- `plan`, `plan_record` and `age` refuse just the records described above, and change nothing in
-  them. On any other, `age` fails exactly when `coarsen` has stopped a field short.
+- `plan`, `plan_record` and a run refuse just the records described above, and change nothing in
+  them. On any other, a run fails exactly when `coarsen` has stopped a field short.
 - `store` never replaces a value with one that has an earlier date, or a dated one with an undated one.
 - `store` refuses just the cases listed above, and then changes nothing. Otherwise it leaves the
   given value in the first stage, with the date described. The record is still valid, and nothing
   else in it changes.
-- The five calls always end and never panic, as long as `coarsen` does the same and memory lasts.
+- The six calls always end and never panic, as long as `coarsen` does the same and memory lasts.
 
 **Where the proofs stop**
 - **A record that's refused doesn't age at all,** so none of its fields or copies goes on time.
@@ -323,9 +331,11 @@ A *run* is a call of `age`. A field is *held* under a hold that it names, and in
   proof of `age`, for the demo.)
 
 ## What's only tested
-- The order of a plan's reductions, and that `age` and `store` keep a record's fields in order.
+- The order of the reductions in a plan or a report, and that runs and `store` keep a record's fields
+  in order.
 - That `coarsen` is called no more often than needed, and never for a field that's due for removal.
-- That `age` passes on the first failure, if `coarsen` fails for several fields.
+- That a run passes on the first failure, if `coarsen` fails for several fields.
+- That a report is exact when `coarsen` fails only now and then.
 - That runs which don't yet know of later events and holds agree with a day-by-day model.
 - That fields which reveal each other, or themselves, can be set by hand.
 - Which record and problems a refusal names, that a policy's lists them all, and their wording.

@@ -12,7 +12,9 @@ import ./fields { Field, Source, older_is_past_first }
 import ./history { Event }
 import ./holds { Hold, is_reached, time_passes_while_free }
 import ./limits { Limit }
-import ./policy { Plan, Policy, is_caught_up, is_due_again, is_stuck, made_in_turn, value_at }
+import ./policy {
+  Plan, Policy, Reduction, is_caught_up, is_due_again, is_stuck, made_in_turn, value_at,
+}
 import ./records { Record }
 
 pub data Failed {}
@@ -245,6 +247,56 @@ pub proof fn no_grace_adds_nothing(field: Field, record: Record<Text>, at: Momen
   require field.grace == 0s
   claim field.is_held(record.history(), at) == is_under_hold(field, record, at)
   claim not is_in_grace(field, record, at)
+}
+
+// No change goes unreported, and nothing is reported that didn't happen, even if the run fails.
+pub fn report_tells_all(
+  policy: Policy,
+  edit record: Record<Text>,
+  now: Moment,
+  coarsen: fn(Str, Str, Text) -> Text fails Failed,
+) -> List<Reduction> {
+  claim succeeds
+  claim every name: Text {
+    (record.fields.get(name) != (old record).fields.get(name))
+      == any each in result { each.field == name }
+  }
+
+  claim every each in result {
+    each.record == record.id
+      and (old record).fields.get(each.field)?.stage == each.from
+      and record.fields.get(each.field)?.stage == each.to
+  }
+
+  var made = List<Reduction>()
+  _ = policy.age_and_report(edit record, now, coarsen, edit made) catch _ {}
+  prove every name: Text {
+    if record.fields.get(name)?.stage == (old record).fields.get(name)?.stage {
+      record.fields.get(name) == (old record).fields.get(name)
+    }
+  }
+
+  made
+}
+
+// Asking for a report makes no difference to a run, so these laws hold for both calls.
+pub fn reporting_changes_nothing(
+  policy: Policy,
+  edit reported: Record<Text>,
+  edit plain: Record<Text>,
+  now: Moment,
+  coarsen: fn(Str, Str, Text) -> Text fails Failed,
+) -> Bool {
+  proved require identical(reported, plain)
+  claim result and reported == plain
+
+  var made = List<Reduction>()
+  with_report: Plan? = policy.age_and_report(edit reported, now, coarsen, edit made) catch _ {
+    none
+  }
+
+  without: Plan? = policy.age(edit plain, now, coarsen) catch _ { none }
+  with_report == without
 }
 
 pub data Succeeded { punctual: Bool, late: Bool }

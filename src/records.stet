@@ -35,6 +35,8 @@ internal fn Record.history(self) -> History {
 
 // Returns the stage of each field, in the record's order.
 internal fn Record.stages(self) -> Map<Text, Text> {
+  claim every name: Text { result.get(name) == @fields.get(name)?.stage }
+
   Map.of_pairs(@fields.map((name, kept) => (name, kept.stage)))
 }
 
