@@ -529,6 +529,20 @@ pub fn no_copy_outlives_its_source(
   }
 
   proof copies_are_no_younger(policy, record, now)
+  prove every _, derived in policy.fields {
+    every index, stage in derived.stages {
+      every source in stage.reveals {
+        if policy.fits(record)
+            and is_own_time_up(policy, record, source, now)
+            and not policy.fields[source.field].is_held(record.history(), now) {
+          record.stage_of(derived) > index
+            or (derived.is_due(index, record.history(), record.date_of(derived), now)
+              and is_time_up(policy.fields, source, record.history(), record.date_of(derived), now))
+        }
+      }
+    }
+  }
+
   _ = policy.age(edit record, now, coarsen)
 }
 
@@ -645,10 +659,22 @@ pub fn no_copy_outlasts_what_it_was_made_from(
   }
 
   spec before = record
+  prove policy.fields.get(name) == derived and derived.name == name
+  prove before.stage_of(derived) == derived.stages.size or before.date_of(derived) == date
   no_copy_outlasts_its_sources_time(policy, edit record, now, coarsen) catch _ {}
   prove identical(record.history(), history)
   prove policy.fits(record) == policy.fits(before)
   prove is_protected(derived, record, now) == is_protected(derived, before, now)
+  prove every index, stage in derived.stages {
+    every source in stage.reveals {
+      if policy.fits(before)
+          and is_time_up(policy.fields, source, history, before.date_of(derived), now) {
+        record.stage_of(derived) > index or is_protected(derived, before, now)
+      }
+    }
+  }
+
+  prove record.stage_of(derived) >= before.stage_of(derived)
   prove every index, stage in derived.stages {
     every source in stage.reveals {
       if policy.fits(before) and is_time_up(policy.fields, source, history, date, now) {
