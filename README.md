@@ -50,10 +50,12 @@ fn main() {
 ```
 
 Save the record, with each field's stage and date, and run it again at the next time **and whenever
-its fields, events or holds change**. **If a run fails, try that record again sooner.** The next
-time assumes that every reduction was made, so after a passing fault on day 30, waiting for it would
-keep the exact address until day 365. demo/main.stet adds a restarted clock, a hold and a derived
-field. If a field can get a new value, see "A customer who moves".
+its fields, events or holds change**. **Run every record whenever the policy changes,** even those
+that have no next time, since each was worked out under the old one. **If a run fails, try that
+record again sooner.** The next time assumes that every reduction was made, so after a passing fault
+on day 30, waiting for it would keep the exact address until day 365. demo/main.stet adds a
+restarted clock, a hold and a derived field. If a field can get a new value, see "A customer who
+moves".
 
 | Call | What it does |
 |-|-|
@@ -250,7 +252,11 @@ can gather many runs.
   you drop it, every record that still has it is refused, and none of their fields age. Keep its
   stages' names, and count the limit from an event that all those records have. Take the longer
   limits from that event off its earlier stages, and give its copies the zero limit too, or the
-  policy is refused.
+  policy is refused. Then, for the records:
+  1. **First correct the date of each copy that's later than a source which now counts,** or its
+     record is refused. A field that was kept for good counts once it has the limit. Give the copy
+     that source's date, and do the same for the copy's own copies.
+  2. **Run every record.** One that had no next time would otherwise keep the field for good.
 
 ## What's proved
 A *run* is a call of `age` or `age_and_report`. A field is *held* under a hold that it names, and in
@@ -319,6 +325,7 @@ its grace after one.
 - **The proofs are for one policy that doesn't change.** A new one may refuse records that were
   valid. For example, adding `reveals` to a field, or a limit to a source that was kept for good,
   refuses each record where the copy is dated later than that source, until you correct that date.
+  If that source has been replaced since, nothing shows how old the copy's detail really is.
 - **They cover a `coarsen` that only computes its answer from its arguments,** and not one that reads
   a clock, calls a service or edits a variable. One that fails only now and then can make punctual
   runs remove a stuck copy that a late run would have coarsened and kept.

@@ -13,8 +13,8 @@ import ./records { Kept, Record }
 pub data Reduction { record: Text, field: Text, from: Text, via: List<Text> = [], to: Text? }
 
 // `next` is the first moment when anything more will be due, once the reductions have been made.
-// It's none if nothing ever will. It only holds until a record's fields, events or holds are
-// changed.
+// It's none if nothing ever will. It only holds until the policy, or a record's fields, events or
+// holds, are changed.
 pub data Plan { reductions: List<Reduction>, next: Moment? }
 
 // Returns what's due at `now`, in the order of the records and their fields.
