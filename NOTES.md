@@ -1,9 +1,10 @@
 # Notes
 
 ## Open questions about the spec
-- **May a copy have a longer grace than its source?** The ticket on graces doesn't say. The copy would
-  keep detail that its source had lost, against rule 6, so for now such a policy is refused. It's
-  accepted if no hold protects the copy, or if the source's detail is kept for good.
+- **Should rule 6 reach across a change of policy?** A label from day 400 reveals a name from day 0,
+  which is kept for good, and is replaced on day 500. If the name is then given a limit, the record
+  is still valid, and the label can keep the old name for up to 400 days past that name's time. A
+  record doesn't say what a copy was made from, so for now rule 6 is about one unchanging policy.
 
 The owner has settled these:
 - **A hold wins over a late run.** If one has begun since the deadline, the late record keeps what
@@ -19,6 +20,8 @@ The owner has settled these:
   that's retired stays declared, with a zero limit on its last stage that doesn't wait.
 - **Fields that reveal each other, or themselves, are set by hand.** A copy needs its sources, so
   `store` can't fill the first of them, or give them a new date if they count toward each other's.
+- **A copy may not have a longer grace than its source,** since it would keep detail that its source
+  had lost. It's accepted if no hold protects the copy, or if the source's detail is kept for good.
 
 ## Rules that must always hold
 A field is *held* while it's under a hold that it names, and during its grace after each one.

@@ -100,3 +100,5 @@ location are as above, except that the limit from an erasure waits.
     that's kept for good, and that no hold protects. Give both the zero limit, and the failure is "the
     hold lawsuit keeps label, but not its source name". Taking that hold off the label would let it
     go during a lawsuit. Should README.md say to add the copy's holds and grace to its source?
+
+The owner has since settled cases 1, 5, 10, 12 and 14, and README.md says what happens in each now.
