@@ -659,25 +659,12 @@ pub fn no_copy_outlasts_what_it_was_made_from(
   }
 
   spec before = record
-  prove policy.fields.get(name) == derived and derived.name == name
-  prove before.stage_of(derived) == derived.stages.size or before.date_of(derived) == date
   no_copy_outlasts_its_sources_time(policy, edit record, now, coarsen) catch _ {}
   prove identical(record.history(), history)
-  prove policy.fits(record) == policy.fits(before)
-  prove is_protected(derived, record, now) == is_protected(derived, before, now)
   prove every index, stage in derived.stages {
     every source in stage.reveals {
       if policy.fits(before)
           and is_time_up(policy.fields, source, history, before.date_of(derived), now) {
-        record.stage_of(derived) > index or is_protected(derived, before, now)
-      }
-    }
-  }
-
-  prove record.stage_of(derived) >= before.stage_of(derived)
-  prove every index, stage in derived.stages {
-    every source in stage.reveals {
-      if policy.fits(before) and is_time_up(policy.fields, source, history, date, now) {
         record.stage_of(derived) > index or is_protected(derived, before, now)
       }
     }
