@@ -48,7 +48,8 @@ A field is *held* while it's under a hold that it names, and during its grace af
    than its replacement. It reduces nothing and touches no other field. A refusal changes nothing,
    and never shows a value.
 10. A grace never stops a clock, and makes no difference to a field that doesn't have one.
-11. The reductions that a run reports as made are exactly its changes to the record, even if it fails.
+11. The reductions that a run reports as made are exactly its changes to the record, even if it
+    fails.
 
 ## Other rules that a user would notice
 - A limit expires at exactly its deadline. A restart at that same moment is too late.
@@ -64,7 +65,7 @@ A field is *held* while it's under a hold that it names, and during its grace af
   a date alone doesn't start one.
 - Events, holds and values that are dated in the future count toward the next time, but not toward
   what's due. So not even an erasure removes a value before its date.
-- A copy takes the earliest date of the sources that count, even if that's after the moment of storing.
+- A copy takes its date from the sources that count even if that's after the moment of storing.
 - Storing is refused for an invalid record even if the new value would have mended it.
 - If there are several reasons not to store, the first in README.md's list is given. A copy's sources
   are tried in the order that they're declared.

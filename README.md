@@ -213,12 +213,14 @@ call `age` on the result with the same `now` and a `coarsen` that always fails, 
 ## Logging what a run did
 When `age` fails, it returns no plan, though it may have reduced or removed other fields, and the
 next try won't list those. **To log removals, or act on them, use `age_and_report`.** Here it takes
-the place of `age` in the first example:
+the place of `age` in the first example, which then has to import `Reduction` too:
 
 ```stet
 var made = List<Reduction>()
-_ = policy.age_and_report(edit order, now, coarsen, edit made) catch NoTown(_) {
-  Log.line("can't coarsen a field of {order.id}")  // Save it, and try again soon, as above.
+next = policy.age_and_report(edit order, now, coarsen, edit made).next catch NoTown(_) {
+  Log.line("can't coarsen a field of {order.id}")
+  retry = now + 1h
+  min(policy.plan_record(order, now).next else retry, retry)
 }
 
 for each in made { Log.line("{each.field}: {each.from} to {each.to else "nothing"}") }
@@ -314,7 +316,7 @@ its grace after one.
   the mistakes that NOTES.md lists. It then has just the fields, events and holds that you gave.
 - `plan`, `plan_record` and a run refuse just the records described above, and change nothing in
   them. On any other, a run fails exactly when `coarsen` has stopped a field short.
-- `store` never replaces a value with one that has an earlier date, or a dated one with an undated one.
+- `store` never replaces a value with an older one. An undated value is older than any dated one.
 - `store` refuses just the cases listed above, and then changes nothing. Otherwise it leaves the
   given value in the first stage, with the date described. The record is still valid, and nothing
   else in it changes.

@@ -4,7 +4,7 @@ part of policy
 // Runs a record just as `age` does, and adds to `made` the reductions that it really made, whether
 // or not it then fails. If it succeeds, they're those of the plan that it returns.
 //
-// They list each field that changed once, in the record's order, from the stage that it had to the
+// Each field that changed is listed once, in the record's order, from the stage that it had to the
 // one that it reached. A stuck copy that's removed is listed as a removal.
 pub fn Policy.age_and_report<Value: Owned + Copy, E>(
   self,
@@ -63,7 +63,7 @@ fn Policy.changes_since<Value: Owned>(
     reached = record.fields.get(name)?.stage
     if reached == stage { continue }
 
-    // A record that the policy doesn't know is refused unchanged, so it never gets this far.
+    // A field only changes in a valid record, so the policy knows it and its stages.
     field = @fields[name]
     from = field.find_stage(stage) else panic("the record was checked")
     to = if reached is some(later) {
@@ -130,6 +130,7 @@ spec fn Policy.is_change<Value: Owned>(
     }
 }
 
+// A run either refuses a record, or takes none of its fields back.
 proof fn only_advanced<Value: Owned>(policy: Policy, before: Record<Value>, after: Record<Value>) {
   require identical(before, after)
     or (policy.fits(before)
