@@ -1,12 +1,9 @@
-import ./examples { address, limit, verdict }
+import ./examples { address, exact, limit, town, verdict }
 import ./fields { Stage }
 import ./limits { Limit }
 
-const exact = Source { field: "address", stage: "exact" }
-const town = Source { field: "address", stage: "town" }
-
 // A shipping label, which keeps each level of the address for as long as it's allowed to.
-fn label() -> Field {
+fn depot_label() -> Field {
   Field {
     name: "label",
     stages: [
@@ -19,18 +16,18 @@ fn label() -> Field {
 }
 
 test "a copy may last as long as its source, and be declared before it" {
-  expect verdict([label(), address()]) == "accepted"
+  expect verdict([depot_label(), address()]) == "accepted"
 }
 
 test "a copy can't last a moment longer" {
-  var field = label()
+  var field = depot_label()
   field.stages[0].limits[0].keep += 1us
   expect verdict([address(), field])
     == "label (full) can outlive address (exact), which ends 30 days after delivered"
 }
 
 test "a shorter limit isn't enough if its clock may start later or be restarted" {
-  var field = label()
+  var field = depot_label()
   field.stages[0].limits = [
     each(limit(1, after: "complaint"), Limit { ..limit(1), restarted_by: ["complaint"] }),
   ]
@@ -39,7 +36,7 @@ test "a shorter limit isn't enough if its clock may start later or be restarted"
 }
 
 test "a copy may be restarted by what restarts its source" {
-  var source = address(), field = label()
+  var source = address(), field = depot_label()
   source.stages[0].limits[0].restarted_by = ["complaint", "delivered"]
   field.stages[0].limits[0].restarted_by = ["complaint"]
   expect verdict([source, field]) == "accepted"
@@ -51,7 +48,7 @@ test "a copy may be restarted by what restarts its source" {
 }
 
 test "a copy has to heed every limit that can end its source" {
-  var field = label()
+  var field = depot_label()
   field.stages[1].limits = [limit(365)]
   expect verdict([address(), field])
     == "label (full) can outlive address (exact), which ends 0 days after erasure; "
@@ -59,19 +56,19 @@ test "a copy has to heed every limit that can end its source" {
 }
 
 test "a copy can't be held or paused while its source ages" {
-  expect verdict([Field { ..address(), held_by: [] }, label()])
+  expect verdict([Field { ..address(), held_by: [] }, depot_label()])
     == "the hold lawsuit keeps label, but not its source address"
-  expect verdict([address(), Field { ..label(), paused_by: ["lawsuit"] }])
+  expect verdict([address(), Field { ..depot_label(), paused_by: ["lawsuit"] }])
     == "the hold lawsuit pauses label, but not its source address"
-  expect verdict([address(), Field { ..label(), held_by: ["dispute"], paused_by: [] }])
+  expect verdict([address(), Field { ..depot_label(), held_by: ["dispute"], paused_by: [] }])
     == "accepted"
 }
 
 test "a copy can't have a longer grace than its source, unless no hold protects it" {
   source = Field { ..address(), grace: 48h }
-  expect verdict([source, Field { ..label(), grace: each(0s, 48h) }]) == "accepted"
+  expect verdict([source, Field { ..depot_label(), grace: each(0s, 48h) }]) == "accepted"
 
-  bare = Field { ..label(), held_by: [], paused_by: [], grace: 48h + 1us }
+  bare = Field { ..depot_label(), held_by: [], paused_by: [], grace: 48h + 1us }
   expect verdict([source, bare]) == "accepted"
 
   field = each(Field { ..bare, held_by: ["lawsuit"] }, Field { ..bare, paused_by: ["dispute"] })
@@ -81,7 +78,7 @@ test "a copy can't have a longer grace than its source, unless no hold protects 
 test "anything may be derived from detail that's kept for good" {
   var source = Field { ..address(), held_by: [], paused_by: [] }
   source.stages[1].limits = []
-  field = Field { ..label(), stages: [Stage { name: "depot", limits: [], reveals: [town] }] }
+  field = Field { ..depot_label(), stages: [Stage { name: "depot", limits: [], reveals: [town] }] }
   expect verdict([source, Field { ..field, grace: each(0s, 48h) }]) == "accepted"
 }
 
@@ -92,22 +89,22 @@ test "a copy of a copy is checked too" {
     reveals: [Source { field: "label", stage: "full" }],
   }
 
-  expect verdict([address(), label(), Field { name: "scan", stages: [scan], held_by: [] }])
+  expect verdict([address(), depot_label(), Field { name: "scan", stages: [scan], held_by: [] }])
     == "scan (image) can outlive label (full), which ends 30 days after delivered"
 }
 
 test "two fields that reveal each other have to end together" {
   var source = address()
   source.stages[0].reveals = [Source { field: "label", stage: "full" }]
-  expect verdict([source, label()]) == "accepted"
+  expect verdict([source, depot_label()]) == "accepted"
 
   source.stages[0].limits = [limit(1)]
-  expect verdict([source, label()])
+  expect verdict([source, depot_label()])
     == "label (full) can outlive address (exact), which ends 1 day after delivered"
 }
 
 test "a source has to be in the policy" {
-  var field = label()
+  var field = depot_label()
   field.stages[0].reveals = [
     Source { ..exact, field: "adress" },
     Source { ..exact, stage: "street" },

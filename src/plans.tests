@@ -1,15 +1,13 @@
-import ./examples { address, address_with_country, day, event, hold, order, phone, policy_of }
-
-fn shop() -> Policy { policy_of([address_with_country(), phone()]) }
+import ./examples { address, day, event, hold, order, order_policy, policy_of }
 
 test "with no records, there's nothing to do or to wait for" {
-  expect shop().plan(List<Record<Text>>(), day(0)) == Plan { reductions: [], next: none }
+  expect order_policy().plan(List<Record<Text>>(), day(0)) == Plan { reductions: [], next: none }
 }
 
 test "each field of each record has its own schedule" {
   orders = [order("a", 0), order("b", 70), order("c", 50)]
-  expect shop().plan(orders, day(0)) == Plan { reductions: [], next: day(30) }
-  expect shop().plan(orders, day(95)) == Plan {
+  expect order_policy().plan(orders, day(0)) == Plan { reductions: [], next: day(30) }
+  expect order_policy().plan(orders, day(95)) == Plan {
     reductions: [
       Reduction { record: "a", field: "address", from: "exact", to: "town" },
       Reduction { record: "a", field: "phone", from: "full", to: none },
@@ -20,15 +18,15 @@ test "each field of each record has its own schedule" {
 }
 
 test "a late run lists the stages that it passes, unless it removes the field" {
-  expect shop().plan_record(order("a", 0), day(400)).reductions[0]
+  expect order_policy().plan_record(order("a", 0), day(400)).reductions[0]
     == Reduction { record: "a", field: "address", from: "exact", via: ["town"], to: "country" }
-  expect shop().plan_record(order("a", 0), day(730)).reductions[0]
+  expect order_policy().plan_record(order("a", 0), day(730)).reductions[0]
     == Reduction { record: "a", field: "address", from: "exact", to: none }
 }
 
 test "a hold protects only the fields that name it" {
   record = Record { ..order("a", 0), holds: [hold("lawsuit", 10)] }
-  expect shop().plan_record(record, day(1000)) == Plan {
+  expect order_policy().plan_record(record, day(1000)) == Plan {
     reductions: [Reduction { record: "a", field: "phone", from: "full", to: none }],
     next: none,
   }
@@ -37,16 +35,16 @@ test "a hold protects only the fields that name it" {
 test "a field that's gone is never looked at again" {
   var record = order("a", 0)
   _ = record.fields.swap_remove("address")
-  expect shop().plan_record(record, day(0)) == Plan { reductions: [], next: day(90) }
+  expect order_policy().plan_record(record, day(0)) == Plan { reductions: [], next: day(90) }
 }
 
 test "an event that's dated in the future only affects the next time" {
-  expect shop().plan_record(order("a", 1_000_000), day(500))
+  expect order_policy().plan_record(order("a", 1_000_000), day(500))
     == Plan { reductions: [], next: day(1_000_030) }
 }
 
 fn refusal(record: Record<Text>) -> Text {
-  _ = shop().plan([order("good", 0), record], day(0)) catch e { return "{e}" }
+  _ = order_policy().plan([order("good", 0), record], day(0)) catch e { return "{e}" }
   "accepted"
 }
 

@@ -1,6 +1,7 @@
 // The date of a copy that reveals some detail that's kept for good.
 import ageout { Event, InvalidRecord, Plan, Policy, Record, Reduction, Source }
-import ./shop { address, customer, day, for_days, label, name, shop, try_store }
+import /src/examples { day, waiting_limit }
+import ./shop { address, customer, label, name, shop, try_store }
 
 // A customer who gave a new address on day 400, and had a delivery there on day 402.
 fn moved(name_dated: Int? = 0) -> Record<Text> {
@@ -45,7 +46,7 @@ test "a copy is dated at the moment of storing if no source counts" {
 
 fn shop_with_limit_on_name() -> Policy {
   var limited = name()
-  limited.stages[0].limits = for_days(800)
+  limited.stages[0].limits = [waiting_limit(800)]
   shop([limited])
 }
 

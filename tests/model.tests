@@ -4,6 +4,7 @@ import ageout {
   Source, Stage, days,
 }
 import random
+import /src/examples { day }
 
 const event_names: List<Text> = ["a", "b", "c"]
 const hold_kinds: List<Text> = ["x", "y"]
@@ -12,8 +13,6 @@ const hold_kinds: List<Text> = ["x", "y"]
 // the last.
 const busy_days = 16
 const last_day = 32
-
-fn day(number: Int) -> Moment { Moment.epoch() + days(number) }
 
 type Timer = idle | running(Duration) | expired
 
@@ -201,14 +200,14 @@ fn random_field(edit rng: random.Rng, name: Str) -> Field {
 }
 
 // Returns none if the fields are refused. An extra one uses every kind of hold.
-fn policy_of(fields: [Field]) -> Policy? {
+fn accepted_policy(fields: [Field]) -> Policy? {
   id = Field { name: "id", stages: [Stage { name: "0", limits: [] }], held_by: hold_kinds }
   Policy(event_names, hold_kinds, fields + [id]) catch _ { return none }
 }
 
 fn random_policy(edit rng: random.Rng) -> Policy {
   loop {
-    if policy_of([random_field(edit rng, "p"), random_field(edit rng, "q")]) is some(policy) {
+    if accepted_policy([random_field(edit rng, "p"), random_field(edit rng, "q")]) is some(policy) {
       return policy
     }
   }
@@ -530,7 +529,7 @@ fn random_policy_with_copies(edit rng: random.Rng) -> Policy {
   var fields: List<Field> = [plain.fields["p"], plain.fields["q"]]
   loop {
     derived = random_copy(edit rng, fields[rng.below(fields.size)])
-    policy = policy_of(fields + [derived]) else continue
+    policy = accepted_policy(fields + [derived]) else continue
     fields.push(derived)
     if fields.size == 5 { return policy }
   }
@@ -541,7 +540,7 @@ test "in the model, an accepted copy never outlives its source" {
   for _ in 0..600 {
     source = random_policy(edit rng).fields["p"]
     derived = random_copy(edit rng, source)
-    policy = policy_of([source, derived]) else continue
+    policy = accepted_policy([source, derived]) else continue
     accepted += 1
     for _ in 0..10 {
       var record = fresh_record(edit rng, policy)
@@ -575,7 +574,7 @@ fn random_policy_with_many_sources(edit rng: random.Rng) -> Policy {
     edit derived = fields[fields.size - 1]
     edit stage = derived.stages[rng.below(derived.stages.size)]
     stage.reveals.push(Source { field: origin.name, stage: "{rng.below(origin.stages.size)}" })
-    if rng.below(3) == 0 { policy = policy_of(fields) else policy }
+    if rng.below(3) == 0 { policy = accepted_policy(fields) else policy }
   }
 
   policy
@@ -616,7 +615,7 @@ fn expected_store(policy: Policy, record: Record<Text>, name: Str, today: Int) -
   }
 }
 
-fn try_store(policy: Policy, before: Record<Text>, name: Str, today: Int) -> Outcome {
+fn outcome_of_store(policy: Policy, before: Record<Text>, name: Str, today: Int) -> Outcome {
   var record = copy before
   policy.store(edit record, name, "new", day(today)) catch e {
     expect record == before
@@ -653,7 +652,7 @@ test "storing agrees with the model" {
 
       today = rng.below(busy_days)
       for name in policy.fields.keys() + ["misspelled"] {
-        outcome = try_store(policy, record, name, today)
+        outcome = outcome_of_store(policy, record, name, today)
         expect outcome == expected_store(policy, record, name, today)
         match outcome {
           :refused(reason) => seen.increment(reason.cut(' ').0)
@@ -682,7 +681,7 @@ test "as values come and go, no copy outlasts the time of one that it was made f
   for today in 0..=last_day {
     for name, _ in policy.fields {
       if today >= busy_days or rng.below(3) > 0 { continue }
-      :stored(after) = try_store(policy, record, name, today) else continue
+      :stored(after) = outcome_of_store(policy, record, name, today) else continue
       made_from[name] = record
       record = after
     }

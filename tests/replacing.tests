@@ -1,6 +1,7 @@
 // When a new value may take the place of the one that a field has.
 import ageout { Field, Hold, Record }
-import ./shop { address, customer, day, shop, try_store }
+import /src/examples { day }
+import ./shop { address, customer, shop, try_store }
 
 const held = "record a: can't store address, since its present value is held then or later, by a hold or a grace"
 const newer = "record a: can't store address, since its present value has a later date"

@@ -1,6 +1,7 @@
 // What a run says that it did, whether or not it fails.
 import ageout { Event, InvalidRecord, Kept, Record, Reduction }
-import ./shop { customer, day, shop }
+import /src/examples { day }
+import ./shop { customer, shop }
 
 data CannotMake { stage: Text }
 

@@ -1,6 +1,7 @@
 // The README's way to retire a field.
 import ageout { Event, Field, InvalidRecord, Kept, Limit, Policy, Record, Stage, days }
-import ./shop { customer, day, label, name, shop }
+import /src/examples { day }
+import ./shop { customer, label, name, shop }
 
 const at_once = Limit { keep: 0s, after: "delivered" }
 

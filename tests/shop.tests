@@ -1,21 +1,14 @@
 // A shop that several files of tests share. Every limit counts from a delivery, and waits for one.
 import ageout { Event, Field, Kept, Limit, Policy, Record, Source, Stage, days }
-
-const exact = Source { field: "address", stage: "exact" }
-
-pub fn day(number: Int) -> Moment { Moment.epoch() + days(number) }
-
-pub fn for_days(count: Int) -> List<Limit> {
-  [Limit { keep: days(count), after: "delivered", waits: true }]
-}
+import /src/examples { day, exact, waiting_limit }
 
 pub fn address() -> Field {
   Field {
     name: "address",
     stages: [
-      Stage { name: "exact", limits: for_days(30) },
-      Stage { name: "town", limits: for_days(90) },
-      Stage { name: "county", limits: for_days(365) },
+      Stage { name: "exact", limits: [waiting_limit(30)] },
+      Stage { name: "town", limits: [waiting_limit(90)] },
+      Stage { name: "county", limits: [waiting_limit(365)] },
     ],
     held_by: ["lawsuit"],
     paused_by: ["audit"],
@@ -29,14 +22,14 @@ pub fn name() -> Field { unheld("name", [Stage { name: "full", limits: [] }]) }
 
 pub fn label() -> Field {
   reveals: List<Source> = [Source { field: "name", stage: "full" }, exact]
-  unheld("label", [Stage { name: "printed", limits: for_days(30), reveals }])
+  unheld("label", [Stage { name: "printed", limits: [waiting_limit(30)], reveals }])
 }
 
 // Each field in `changed` takes the place of the usual one with its name.
 pub fn shop(changed: [Field] = []) -> Policy {
-  phone = unheld("phone", [Stage { name: "full", limits: for_days(30) }])
+  phone = unheld("phone", [Stage { name: "full", limits: [waiting_limit(30)] }])
   location = unheld("location", [
-    Stage { name: "point", limits: for_days(30), reveals: [exact] },
+    Stage { name: "point", limits: [waiting_limit(30)], reveals: [exact] },
     Stage { name: "region", limits: [] },
   ])
 

@@ -22,7 +22,7 @@ fn field(name: Str) -> Field {
   }
 }
 
-fn policy_of(names: [Text]) -> Policy {
+fn login_policy(names: [Text]) -> Policy {
   Policy(["login"], ["lawsuit", "dispute"], names.map(name => field(name)))
 }
 
@@ -49,7 +49,7 @@ test "many events and holds, whether the holds are apart, touch, overlap or nest
     record.holds.push(Hold { kind: "dispute", from: hour(0), until: last_login })
   }
 
-  expect policy_of(["place"]).age(edit record, last_login, (_, _, value) => value)
+  expect login_policy(["place"]).age(edit record, last_login, (_, _, value) => value)
     == Plan { reductions: [], next: last_login + length + 3h }
 }
 
@@ -73,7 +73,7 @@ test "storing looks through many holds for one that's still to come" {
     record.holds.push(Hold { kind: "lawsuit", from: hour(4 * number), until: hour(4 * number + 1) })
   }
 
-  policy = policy_of(["place"])
+  policy = login_policy(["place"])
   last_hold = hour(4 * (many - 1))
   expect policy.store(edit record, "place", 1, last_hold - 1h) fails CannotStore {
     problem: :held,
@@ -88,7 +88,7 @@ test "many fields, whether they're kept, coarsened or removed" {
   (now, reduced, left) = each((2, 0, many), (3, many, many), (9, many, 0))
   names = List.filled_by(many, number => "field {number}")
   var record = record_of("r", names)
-  plan = policy_of(names).age(edit record, hour(now), (_, _, value) => value)
+  plan = login_policy(names).age(edit record, hour(now), (_, _, value) => value)
   expect plan.reductions.size == reduced
   expect record.fields.size == left
 }
@@ -117,7 +117,7 @@ test "many copies that can't be coarsened" {
 
 test "many records" {
   records = List.filled_by(many, number => record_of("record {number}", ["place"]))
-  expect policy_of(["place"]).plan(records, hour(3)).reductions.size == many
+  expect login_policy(["place"]).plan(records, hour(3)).reductions.size == many
 }
 
 test "storing a copy of many sources, or a source of many copies" {
