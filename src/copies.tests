@@ -47,6 +47,18 @@ test "a copy may be restarted by what restarts its source" {
       + "which ends 30 days after delivered, restarted by complaint or delivered"
 }
 
+test "a limit that waits can't match a source's limit that doesn't" {
+  var source = address(), field = depot_label()
+  source.stages[0].limits[0].restarted_by = ["complaint"]
+  field.stages[0].limits[0].waits = true
+  expect verdict([source, field])
+    == "label (full) can outlive address (exact), "
+      + "which ends 30 days after delivered, restarted by complaint"
+
+  source.stages[0].limits[0].waits = true
+  expect verdict([source, each(field, depot_label())]) == "accepted"
+}
+
 test "a copy has to heed every limit that can end its source" {
   var field = depot_label()
   field.stages[1].limits = [limit(365)]

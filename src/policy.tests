@@ -1,4 +1,4 @@
-import ./examples { address, address_with_country, limit, policy_of, verdict }
+import ./examples { address, address_with_country, limit, plain_field, policy_of, verdict }
 import ./limits { Limit }
 
 test "a sound policy keeps its fields" {
@@ -23,6 +23,12 @@ test "a field needs a stage, and a limit can't be negative" {
   var field = address()
   field.stages[0].limits = [each(limit(-1), Limit { keep: -1us, after: "delivered" })]
   expect verdict([field]) == "address (exact) has a negative limit"
+}
+
+test "a grace can't be negative, even for a field that no hold protects" {
+  var field = Field { ..plain_field("phone", [limit(30)]), grace: each(-24h, -1us) }
+  if each(false, true) { field.held_by = ["lawsuit"] }
+  expect verdict([address(), field]) == "phone has a negative grace"
 }
 
 test "every misspelled name is reported, once" {
@@ -63,4 +69,19 @@ test "a later stage may be shorter if it can be restarted" {
   field.stages[0].limits = [limit(366)]
   field.stages[1].limits[0].restarted_by = ["complaint"]
   expect verdict([field]) == "accepted"
+}
+
+test "a limit that waits doesn't cut short one that doesn't" {
+  (first_waits, last_waits) = (each(false, true), each(false, true))
+  stages: List<Stage> = [
+    Stage { name: "full", limits: [Limit { ..limit(30), waits: first_waits }] },
+    Stage { name: "brief", limits: [Limit { ..limit(10), waits: last_waits }] },
+  ]
+
+  expect verdict([address(), Field { name: "note", stages, held_by: [] }])
+    == if last_waits and not first_waits {
+      "accepted"
+    } else {
+      "note (full) can't last as long as it says, since the later stage brief ends sooner"
+    }
 }

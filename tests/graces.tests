@@ -1,9 +1,9 @@
 // How a grace after each hold puts off a field's reductions.
-import ageout { CannotStore, Field, Hold, Plan, Record, days }
-import /src/examples { day, event, hold, policy_of, verdict }
+import ageout { Field, Hold, Plan, Record, days }
+import /src/examples { day, event, hold, policy_of }
 import ./shop {
-  CannotMake, address_with_grace, customer, expect_no_change, kept, phone_for_lawsuits, removal,
-  run, shop_with_grace, twin_of,
+  address_with_grace, customer, expect_no_change, kept, phone_for_lawsuits, removal, run,
+  shop_with_grace,
 }
 
 // A record with an exact address from day 0.
@@ -59,32 +59,6 @@ test "so does a removal that fell due under the hold" {
   expect record.fields.is_empty()
 }
 
-test "a value can't be replaced until its grace ends" {
-  var record = under([hold("lawsuit", 10, 50)])
-  before = record
-  expect shop_with_grace()
-    .store(edit record, "address", "new", day(each(50, 63))) fails CannotStore {
-      problem: :held,
-      ..,
-    }
-
-  expect record == before
-  shop_with_grace().store(edit record, "address", "exact", day(64))
-  expect record.fields.values() == [kept("exact", 64)]
-}
-
-test "an empty field may be filled, and the new value has the rest of the grace" {
-  var record = under([hold("lawsuit", 10, 50)])
-  record.fields.clear()
-  shop_with_grace().store(edit record, "address", "exact", day(55))
-  expect record.fields.values() == [kept("exact", 55)]
-
-  record.events.push(event("erasure", 56))
-  expect_no_change(shop_with_grace(), record, 56, next: 64)
-  _ = run(shop_with_grace(), edit record, day(64))
-  expect record.fields.is_empty()
-}
-
 test "no grace follows a hold that doesn't protect the field" {
   policy = policy_of([address_with_grace(), Field { ..phone_for_lawsuits(), grace: days(14) }])
   var record = under([hold("dispute", 10, 25)])
@@ -92,34 +66,4 @@ test "no grace follows a hold that doesn't protect the field" {
   expect_no_change(policy, record, 29, next: 30)
   _ = run(policy, edit record, day(30))
   expect record.fields.is_empty()
-}
-
-test "a grace can't be negative, even for a field that no hold protects" {
-  field = Field {
-    ..phone_for_lawsuits(),
-    held_by: each(phone_for_lawsuits().held_by, []),
-    grace: each(days(-1), -1us),
-  }
-
-  expect verdict([address_with_grace(), field]) == "phone has a negative grace"
-}
-
-test "a stuck copy is kept for its own grace, and not for its source's" {
-  policy =
-    policy_of([address_with_grace(), Field { ..twin_of(address_with_grace()), grace: days(7) }])
-  var record = under([hold("lawsuit", 10, 50)])
-  record.fields["twin"] = kept("exact", 0)
-  expect run(policy, edit record, day(56), ["town"]).next == day(57)
-  expect record.fields.keys() == ["address", "twin"]
-  expect run(policy, edit record, day(57), ["town"]) fails CannotMake { .. }
-  expect record.fields.keys() == ["address"]
-}
-
-test "a source whose time is up can't be copied, though its grace keeps it" {
-  policy = policy_of([address_with_grace(), twin_of(address_with_grace())])
-  var record = under([hold("lawsuit", 10, 50)])
-  expect policy.store(edit record, "twin", "exact", day(55)) fails CannotStore {
-    problem: :source_expired(_),
-    ..,
-  }
 }

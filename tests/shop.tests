@@ -52,6 +52,12 @@ pub fn label() -> Field {
   field
 }
 
+pub fn shop_with_limit_on_name() -> Policy {
+  var limited = name()
+  limited.stages[0].limits = [waiting_limit(800)]
+  shop([limited])
+}
+
 // A shop whose customers move, and come back after an erasure. A backstop ends each first stage
 // even if there's no new delivery.
 pub fn shop_with_backstops() -> Policy {

@@ -1,7 +1,10 @@
 // What becomes of a copy that can't be coarsened.
-import ageout { Field, Kept, Policy, Record, Reduction, Source, Stage }
+import ageout { Field, Kept, Policy, Record, Reduction, Source, Stage, days }
 import /src/examples { contents, day, event, exact, hold, limit, policy_of }
-import ./shop { CannotMake, address_with_limits, customer, kept, location, nothing_until, run }
+import ./shop {
+  CannotMake, address_with_grace, address_with_limits, customer, kept, location, new_customer,
+  nothing_until, run, shop_with_backstops, store, twin_of,
+}
 
 // A lawsuit keeps only the address, and an audit keeps the location too.
 fn audited_address() -> Field {
@@ -166,4 +169,28 @@ test "a source's time is judged from the stuck copy's date" {
   expect record.fields.has("location")
   expect run(audited_shop(), edit record, day(35), ["region"]) fails CannotMake { stage: "region" }
   expect contents(record) == ["address (exact): exact"]
+}
+
+test "a stuck copy goes with the value that it was made from, though that has been replaced" {
+  policy = shop_with_backstops()
+  var record = new_customer([("delivered", 0)])
+  record.fields["address"] = kept("exact", 0)
+  record.fields["location"] = kept("point", 0)
+  store(policy, edit record, "address", 25)
+  expect run(policy, edit record, day(29), ["town", "region"]) fails CannotMake { .. }
+  expect record.fields.values() == [kept("exact", 25), kept("point", 0)]
+  expect run(policy, edit record, day(30), ["town", "region"]) fails CannotMake { .. }
+  expect record.fields.values() == [kept("exact", 25)]
+  expect run(policy, edit record, day(31), ["town", "region"]) == nothing_until(115)
+}
+
+test "a stuck copy is kept for its own grace, and not for its source's" {
+  policy =
+    policy_of([address_with_grace(), Field { ..twin_of(address_with_grace()), grace: days(7) }])
+  var record = customer([("address", 0)], [hold("lawsuit", 10, 50)])
+  record.fields["twin"] = kept("exact", 0)
+  expect run(policy, edit record, day(56), ["town"]).next == day(57)
+  expect record.fields.keys() == ["address", "twin"]
+  expect run(policy, edit record, day(57), ["town"]) fails CannotMake { .. }
+  expect record.fields.keys() == ["address"]
 }
