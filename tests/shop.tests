@@ -82,6 +82,16 @@ pub fn phone_for_lawsuits() -> Field {
   Field { ..plain_field("phone", [limit(30)]), held_by: ["lawsuit"] }
 }
 
+// A shop whose only limits that wait are from an erasure, and whose only hold is a lawsuit.
+pub fn shop_with_erasures() -> Policy {
+  policy_of([erasable_address(), location([limit(30)], [waiting_limit(0, after: "erasure")])])
+}
+
+fn erasable_address() -> Field {
+  field = address_with_limits([limit(30)], [limit(365), waiting_limit(0, after: "erasure")])
+  Field { ..field, paused_by: [], grace: days(14) }
+}
+
 // A copy of a field's exact stage, with the same schedule, holds and grace.
 pub fn twin_of(source: Field) -> Field {
   var field = Field { ..source, name: "twin" }

@@ -4,7 +4,8 @@ import /src/examples { day, event, exact, hold, plain_field, policy_of, town }
 import ./shop {
   address_with_backstop, address_with_grace, backstop, customer, expect_no_change, kept, label,
   location_with_backstop, new_customer, nothing_until, removal, run, shop, shop_with_backstops,
-  shop_with_grace, shop_with_limit_on_name, store, try_store, twin_of, waiting_address,
+  shop_with_erasures, shop_with_grace, shop_with_limit_on_name, store, try_store, twin_of,
+  waiting_address,
 }
 
 const held = "record a: can't store address, since its present value is held then or later, by a hold or a grace"
@@ -65,6 +66,17 @@ test "a customer can come back after an erasure, and be erased again at that ver
   record.events.push(event("erasure", 200))
   _ = run(shop_with_backstops(), edit record, day(200))
   expect record.fields.is_empty()
+}
+
+test "storing the same value again gives it a fresh clock, and undoes an erasure that waits" {
+  var record = customer([("address", 0)])
+  record.events.push(event("erasure", 5))
+  var stored_again = copy record
+  _ = run(shop_with_erasures(), edit record, day(6))
+  expect record.fields.is_empty()
+
+  store(shop_with_erasures(), edit stored_again, "address", 6)
+  expect_no_change(shop_with_erasures(), stored_again, 6, next: 36)
 }
 
 test "an erasure that doesn't wait lets a new value be stored, and removes it at the next run" {

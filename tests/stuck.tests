@@ -3,7 +3,7 @@ import ageout { Field, Kept, Policy, Record, Reduction, Source, Stage, days }
 import /src/examples { contents, day, event, exact, hold, limit, policy_of }
 import ./shop {
   CannotMake, address_with_grace, address_with_limits, customer, kept, location, new_customer,
-  nothing_until, run, shop_with_backstops, store, twin_of,
+  nothing_until, run, shop_with_backstops, shop_with_erasures, store, twin_of,
 }
 
 // A lawsuit keeps only the address, and an audit keeps the location too.
@@ -193,4 +193,15 @@ test "a stuck copy is kept for its own grace, and not for its source's" {
   expect record.fields.keys() == ["address", "twin"]
   expect run(policy, edit record, day(57), ["town"]) fails CannotMake { .. }
   expect record.fields.keys() == ["address"]
+}
+
+test "a passing fault can remove a copy that a late run would have kept" {
+  var record = customer([("address", 0), ("location", 0)])
+  var late = copy record
+  expect run(shop_with_erasures(), edit record, day(30), ["region"]) fails CannotMake { .. }
+  expect contents(record) == ["address (town): town"]
+  expect run(shop_with_erasures(), edit record, day(31)) == nothing_until(365)
+
+  expect run(shop_with_erasures(), edit late, day(31)).next == day(365)
+  expect contents(late) == ["address (town): town", "location (region): region"]
 }
