@@ -5,9 +5,10 @@
 // link of the chain ends no later than the one before it.
 import ./fields { Field, Source }
 import ./history { History }
-import ./limits { Limit, is_as_old, stricter_expires_first }
+import ./limits { Limit, stricter_expires_first }
+import ./moments { is_as_old, is_later }
 import ./problems { PolicyProblem }
-import ./records { Record, is_later }
+import ./records { Record }
 
 internal fn copy_problems(fields: Map<Text, Field>) -> List<PolicyProblem> {
   claim result.is_empty() == every _, derived in fields { is_tied_to_its_sources(fields, derived) }

@@ -1,7 +1,8 @@
 // A field's stages, and the decision about which of them it should be in.
 import ./history { History }
-import ./holds { first_free, is_covered, is_free_for_good, is_reached }
-import ./limits { Limit, is_as_old }
+import ./holds { first_free, is_covered, is_free_for_good }
+import ./limits { Limit }
+import ./moments { earlier, is_as_old, is_reached }
 
 // One level of detail. It ends when any of its limits expires, or any limit of a later stage does,
 // since finer detail gives away the coarser. With no such limits, it lasts forever.
@@ -160,11 +161,6 @@ fn Stage.expiry(self, history: History, date: Moment?, paused_by: [Text]) -> Mom
   for limit in @limits { end = earlier(end, limit.expiry(history, date, paused_by)) }
 
   end
-}
-
-// Returns the earlier of two deadlines, where none means never.
-internal fn earlier(a: Moment?, b: Moment?) -> Moment? {
-  if a is some(first) and b is some(second) { min(first, second) } else { a else b }
 }
 
 // The claims are written in these terms.

@@ -1,5 +1,6 @@
 // Holds, and the time that's free of them. Each function looks only at the holds whose kind is one
 // of `kinds`. Holds may overlap, and have to be in order of their start.
+import ./moments { is_reached }
 
 // A hold on one record. It's in force at `from`, and no longer is at `until`, which is none if it
 // hasn't been released.
@@ -133,11 +134,6 @@ internal spec fn is_in_order(holds: [Hold]) -> Bool {
   every j in 0..holds.size {
     every i in 0..j { holds[i].from <= holds[j].from }
   }
-}
-
-// Whether a deadline has come by `at`. A deadline of none never comes.
-internal spec fn is_reached(deadline: Moment?, at: Moment) -> Bool {
-  deadline is some(moment) and moment <= at
 }
 
 internal spec fn is_held(holds: [Hold], kinds: [Text], at: Moment) -> Bool {

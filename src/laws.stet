@@ -10,8 +10,9 @@
 import ./copies { is_time_up }
 import ./fields { Field, Source, older_is_past_first }
 import ./history { Event }
-import ./holds { Hold, is_reached, time_passes_while_free }
+import ./holds { Hold, time_passes_while_free }
 import ./limits { Limit }
+import ./moments { is_reached }
 import ./policy {
   Plan, Policy, Reduction, is_caught_up, is_due_again, is_stuck, made_in_turn, value_at,
 }

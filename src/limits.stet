@@ -1,8 +1,7 @@
 // A limit on how long detail is kept, and the clock that measures it.
 import ./history { History }
-import ./holds {
-  after_free_time, are_over, free_time, free_time_between, is_reached, no_less_free_time,
-}
+import ./holds { after_free_time, are_over, free_time, free_time_between, no_less_free_time }
+import ./moments { is_as_old, is_reached }
 
 // The limit's clock starts at the first event that's named `after`, or at the value's date if
 // that's later. The limit expires once the clock has run for `keep`. Until then, each event in
@@ -72,11 +71,6 @@ internal fn Limit.is_as_strict_as(self, other: Limit) -> Bool {
 }
 
 // The claims are written in these terms.
-
-// Whether one date is no later than another, where none comes before every moment.
-internal spec fn is_as_old(date: Moment?, other: Moment?) -> Bool {
-  date is none or (date is some(first) and other is some(second) and first <= second)
-}
 
 // Whether a limit is from the same event as another, waits only if that one does, is no longer, and
 // has no other restarts that could matter.

@@ -2,9 +2,8 @@
 part of policy
 
 import ./copies { is_as_old_as_its_sources, older_source }
-import ./fields { earlier }
 import ./history { History }
-import ./holds { is_reached }
+import ./moments { earlier, is_reached }
 import ./problems { InvalidRecord, RecordProblem }
 import ./records { Kept, Record }
 

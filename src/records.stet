@@ -2,7 +2,6 @@
 import ./fields { Field }
 import ./history { Event, History }
 import ./holds { Hold }
-import ./limits { is_as_old }
 
 // A field's value, and the name of the stage that it's been reduced to.
 //
@@ -17,14 +16,6 @@ pub data Record<Value: Owned> {
   fields: Map<Text, Kept<Value>>,
   events: List<Event> = [],
   holds: List<Hold> = [],
-}
-
-// Whether one value's date is later than another's.
-internal fn is_later(date: Moment?, other: Moment?) -> Bool {
-  claim result == not is_as_old(date, other)
-
-  moment = date else return false
-  moment > (other else return true)
 }
 
 internal fn Record.history(self) -> History {

@@ -3,9 +3,8 @@ part of policy
 
 import ./copies { counts, is_dated_by, is_dated_by_a_source, is_time_up }
 import ./fields { Source }
-import ./limits { is_as_old }
+import ./moments { is_as_old, is_later }
 import ./problems { CannotStore, StoreProblem }
-import ./records { is_later }
 
 // Stores a value in the first stage of the named field, in place of whatever was there, and dates
 // it `now`. A copy takes the earliest of its sources' dates instead, so it may be undated. But a
