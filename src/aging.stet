@@ -173,8 +173,10 @@ fn Policy.must_go<Value: Owned>(
   history: History,
   now: Moment,
 ) -> Bool {
+  proved require @has_stage(name, kept.stage)
+
   field = @fields[name]
-  current = field.find_stage(kept.stage) else panic("the record was checked")
+  current = field.position_of(kept.stage)
   reveals_expired_source(@fields, field, current, history, kept.date, now)
     and field.review(current, history, kept.date, now).stage > current
 }

@@ -119,9 +119,9 @@ internal fn older_source<Value: Owned>(
   for stage in derived.stages {
     for source in stage.reveals {
       kept = record.fields.get(source.field) else continue
-      if is_later(date, kept.date) and fields[source.field].can_run_out(source.stage) {
-        return source.field
-      }
+      if not is_later(date, kept.date) { continue }
+      origin = fields[source.field]
+      if origin.can_run_out(origin.position_of(source.stage)) { return source.field }
     }
   }
 
@@ -143,7 +143,8 @@ internal fn reveals_expired_source(
 
   for each in derived.stages[stage..] {
     for source in each.reveals {
-      if fields[source.field].has_run_out(source.stage, history, date, now) { return true }
+      origin = fields[source.field]
+      if origin.has_run_out(origin.position_of(source.stage), history, date, now) { return true }
     }
   }
 

@@ -40,16 +40,15 @@ internal fn Field.find_stage(self, name: Str) -> Size? {
   @stages.find_where(stage => stage.name == name)
 }
 
-internal fn Field.heeds(self, kind: Text) -> Bool { @held_by.has(kind) or @paused_by.has(kind) }
+// Returns the position of a stage that's named in a policy or a record which has been checked.
+internal fn Field.position_of(self, name: Text) -> Size {
+  proved require @position(name) < @stages.size
+  claim result == @position(name)
 
-// Whether one named stage comes after another.
-internal fn Field.is_beyond(self, name: Text, other: Text) -> Bool {
-  proved require @position(name) < @stages.size and @position(other) < @stages.size
-  claim result == (@position(name) > @position(other))
-
-  stage = @find_stage(name) else panic("the record was checked")
-  stage > (@find_stage(other) else panic("the policy was checked"))
+  @find_stage(name) else panic("the policy and the record were checked")
 }
+
+internal fn Field.heeds(self, kind: Text) -> Bool { @held_by.has(kind) or @paused_by.has(kind) }
 
 internal fn Field.stays_free(self, history: History, now: Moment) -> Bool {
   claim result == not @is_held_from(history, now)
@@ -124,29 +123,27 @@ internal fn Field.review(
   Review { stage, next: first_free(history.holds, kinds, @grace, max(deadline, now)) }
 }
 
-// Whether any limit can end the named stage. If none can, its detail is kept for good.
-internal fn Field.can_run_out(self, name: Text) -> Bool {
-  proved require @position(name) < @stages.size
-  claim result == @has_limit(@position(name))
+// Whether any limit can end a stage. If none can, its detail is kept for good.
+internal fn Field.can_run_out(self, stage: Size) -> Bool {
+  require stage <= @stages.size
+  claim result == @has_limit(stage)
 
-  first = @find_stage(name) else panic("the policy was checked")
-  @stages[first..].any(stage => not stage.limits.is_empty())
+  @stages[stage..].any(each => not each.limits.is_empty())
 }
 
-// Whether a limit that ends the named stage has expired, even if a hold keeps the field there.
+// Whether a limit that ends a stage has expired, even if a hold keeps the field there.
 internal fn Field.has_run_out(
   self,
-  name: Text,
+  stage: Size,
   history: History,
   date: Moment?,
   now: Moment,
 ) -> Bool {
-  proved require @position(name) < @stages.size
-  claim result == @is_past(@position(name), history, date, now)
+  require stage <= @stages.size
+  claim result == @is_past(stage, history, date, now)
 
-  first = @find_stage(name) else panic("the policy was checked")
-  for stage in @stages[first..] {
-    if stage.expiry(history, date, @paused_by) is some(end) and end <= now { return true }
+  for each in @stages[stage..] {
+    if each.expiry(history, date, @paused_by) is some(end) and end <= now { return true }
   }
 
   false

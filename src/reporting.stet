@@ -65,14 +65,8 @@ fn Policy.changes_since<Value: Owned>(
 
     // A field only changes in a valid record, so the policy knows it and its stages.
     field = @fields[name]
-    from = field.find_stage(stage) else panic("the record was checked")
-    to = if reached is some(later) {
-      field.find_stage(later) else panic("the record was checked")
-    } else {
-      field.stages.size
-    }
-
-    changes.push(reduction(record.id, field, from, to))
+    to = if reached is some(later) { field.position_of(later) } else { field.stages.size }
+    changes.push(reduction(record.id, field, field.position_of(stage), to))
   }
 
   changes

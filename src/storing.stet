@@ -90,15 +90,16 @@ fn Policy.date_for<Value: Owned>(self, field: Field, record: Record<Value>, now:
     kept =
       record.fields.get(source.field) else decline(record.id, field.name, :source_absent(source))
     origin = @fields[source.field]
-    if origin.is_beyond(kept.stage, source.stage) {
+    revealed = origin.position_of(source.stage)
+    if origin.position_of(kept.stage) > revealed {
       decline(record.id, field.name, :source_reduced(source))
     }
 
-    if origin.has_run_out(source.stage, history, kept.date, now) {
+    if origin.has_run_out(revealed, history, kept.date, now) {
       decline(record.id, field.name, :source_expired(source))
     }
 
-    if not origin.can_run_out(source.stage) { continue }
+    if not origin.can_run_out(revealed) { continue }
     if not is_inherited or is_later(date, kept.date) { date = kept.date }
     is_inherited = true
   }
@@ -124,7 +125,9 @@ fn Policy.later_copy<Value: Owned>(
   for name, kept in record.fields {
     if name == field.name or not is_later(kept.date, date) { continue }
     for source in @fields[name].sources() {
-      if source.field == field.name and field.can_run_out(source.stage) { return name }
+      if source.field == field.name and field.can_run_out(field.position_of(source.stage)) {
+        return name
+      }
     }
   }
 
