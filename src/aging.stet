@@ -1,7 +1,7 @@
 // Makes the reductions that are due, for a record that's in memory.
 part of policy
 
-import ./copies { gives_away, reveals_expired_source }
+import ./copies { gives_away, check_gives_away }
 
 // Brings a record up to date, and returns what was done and when to look again.
 //
@@ -177,7 +177,7 @@ fn Policy.must_go<Value: Owned>(
 
   field = @fields[name]
   current = field.position_of(kept.stage)
-  reveals_expired_source(@fields, field, current, history, kept.date, now)
+  check_gives_away(@fields, field, current, history, kept.date, now)
     and field.review(current, history, kept.date, now).stage > current
 }
 

@@ -57,23 +57,23 @@ fn source_problems(
   origin_stage = origin.find_stage(source.stage) else return [:unknown_source(derived.name, source)]
 
   // Nothing can outlive detail that's kept for good.
-  limits = origin.limits_on(origin_stage)
-  if limits.is_empty() { return [] }
+  if origin.check_kept_for_good(origin_stage) { return [] }
 
   var problems = hold_problems(derived, origin)
+  limits = origin.limits_on(origin_stage)
   own_limits = derived.limits_on(stage)
   for index, limit in limits {
     invariant problems.is_empty()
       == (is_held_no_longer(derived, origin)
         and every i in 0..index { is_matched(limits[i], derived, stage) })
 
-    if not own_limits.any(own => own.is_as_strict_as(limit)) {
+    if not own_limits.any(own => own.check_as_strict_as(limit)) {
       problems.push(:outlives_source(derived.name, derived.stages[stage].name, source, limit))
     }
   }
 
   prove if problems.is_empty() { follows(fields, derived, stage, source) } by {
-    copy_is_past_first(derived, stage, origin, origin_stage)
+    copy_is_up_first(derived, stage, origin, origin_stage)
   }
 
   problems
@@ -121,7 +121,7 @@ internal fn older_source<Value: Owned>(
       kept = record.fields.get(source.field) else continue
       if not is_later(date, kept.date) { continue }
       origin = fields[source.field]
-      if origin.can_run_out(origin.position_of(source.stage)) { return source.field }
+      if not origin.check_kept_for_good(origin.position_of(source.stage)) { return source.field }
     }
   }
 
@@ -130,7 +130,7 @@ internal fn older_source<Value: Owned>(
 
 // Whether a stage of `derived`, or any later one, reveals a source whose time is up. That's judged
 // from the copy's `date`, since the value that it was made from may have been replaced.
-internal fn reveals_expired_source(
+internal fn check_gives_away(
   fields: Map<Text, Field>,
   derived: Field,
   stage: Size,
@@ -144,7 +144,7 @@ internal fn reveals_expired_source(
   for each in derived.stages[stage..] {
     for source in each.reveals {
       origin = fields[source.field]
-      if origin.has_run_out(origin.position_of(source.stage), history, date, now) { return true }
+      if origin.check_time_up(origin.position_of(source.stage), history, date, now) { return true }
     }
   }
 
@@ -153,23 +153,26 @@ internal fn reveals_expired_source(
 
 // The claims are written in these terms.
 
-// Whether a source counts toward a copy's date. One that's kept for good doesn't, since nothing can
-// outlive it.
-internal spec fn counts(fields: Map<Text, Field>, source: Source) -> Bool {
-  fields.get(source.field) is some(origin) and origin.has_limit(origin.position(source.stage))
+// Whether the detail that a source names is kept for good. Then it doesn't count toward a copy's
+// date, since nothing can outlive it.
+internal spec fn is_kept_for_good(fields: Map<Text, Field>, source: Source) -> Bool {
+  origin = fields.get(source.field) else return true
+  origin.is_kept_for_good(origin.position(source.stage))
 }
 
 // Whether any source counts toward a field's date.
 internal spec fn is_dated_by_a_source(fields: Map<Text, Field>, derived: Field) -> Bool {
   any stage in derived.stages {
-    any source in stage.reveals { counts(fields, source) }
+    any source in stage.reveals { not is_kept_for_good(fields, source) }
   }
 }
 
 // Whether `origin` is one that does.
 internal spec fn is_dated_by(fields: Map<Text, Field>, derived: Field, origin: Field) -> Bool {
   any stage in derived.stages {
-    any source in stage.reveals { source.field == origin.name and counts(fields, source) }
+    any source in stage.reveals {
+      source.field == origin.name and not is_kept_for_good(fields, source)
+    }
   }
 }
 
@@ -182,7 +185,7 @@ internal spec fn is_as_old_as_its_sources<Value: Owned>(
 ) -> Bool {
   every stage in derived.stages {
     every source in stage.reveals {
-      if counts(fields, source) and record.fields.get(source.field) is some(kept) {
+      if not is_kept_for_good(fields, source) and record.fields.get(source.field) is some(kept) {
         is_as_old(date, kept.date)
       }
     }
@@ -211,7 +214,7 @@ internal spec fn is_time_up(
   at: Moment,
 ) -> Bool {
   fields.get(source.field) is some(origin)
-    and origin.is_past(origin.position(source.stage), history, date, at)
+    and origin.is_time_up(origin.position(source.stage), history, date, at)
 }
 
 internal spec fn follows_its_sources(fields: Map<Text, Field>, derived: Field) -> Bool {
@@ -233,8 +236,8 @@ internal spec fn follows(
   origin_stage < origin.stages.size and every history: History {
     every date: Moment? {
       every at: Moment {
-        if origin.is_past(origin_stage, history, date, at) {
-          derived.is_past(stage, history, date, at)
+        if origin.is_time_up(origin_stage, history, date, at) {
+          derived.is_time_up(stage, history, date, at)
             and (origin.is_held(history, at) or not derived.is_held(history, at))
         }
       }
@@ -269,11 +272,11 @@ spec fn is_held_no_longer(derived: Field, origin: Field) -> Bool {
 
 spec fn is_matched(limit: Limit, derived: Field, stage: Size) -> Bool {
   any i in stage..derived.stages.size {
-    any own in derived.stages[i].limits { own.is_within(limit) }
+    any own in derived.stages[i].limits { own.is_as_strict_as(limit) }
   }
 }
 
-proof fn copy_is_past_first(derived: Field, stage: Size, origin: Field, origin_stage: Size) {
+proof fn copy_is_up_first(derived: Field, stage: Size, origin: Field, origin_stage: Size) {
   require every kind in derived.paused_by { origin.paused_by.has(kind) }
   require every i in origin_stage..origin.stages.size {
     every limit in origin.stages[i].limits { is_matched(limit, derived, stage) }
@@ -282,8 +285,8 @@ proof fn copy_is_past_first(derived: Field, stage: Size, origin: Field, origin_s
   claim every history: History {
     every date: Moment? {
       every at: Moment {
-        if origin.is_past(origin_stage, history, date, at) {
-          derived.is_past(stage, history, date, at)
+        if origin.is_time_up(origin_stage, history, date, at) {
+          derived.is_time_up(stage, history, date, at)
         }
       }
     }
@@ -291,13 +294,13 @@ proof fn copy_is_past_first(derived: Field, stage: Size, origin: Field, origin_s
     prove every i in origin_stage..origin.stages.size {
       every limit in origin.stages[i].limits {
         if limit.has_expired(history, date, origin.paused_by, at) {
-          derived.is_past(stage, history, date, at)
+          derived.is_time_up(stage, history, date, at)
         }
       }
     } by {
       prove every j in stage..derived.stages.size {
         every own in derived.stages[j].limits {
-          if own.is_within(limit) { derived.is_past(stage, history, date, at) }
+          if own.is_as_strict_as(limit) { derived.is_time_up(stage, history, date, at) }
         }
       } by {
         stricter_expires_first(own, derived.paused_by, limit, origin.paused_by, history, date, at)

@@ -1,6 +1,10 @@
 // A field's stages, and the decision about which of them it should be in.
+//
+// Where both the code and the claims ask a question, it has one name. The spec function, such as
+// `is_time_up`, defines the answer, and the code's `check_time_up` is proved to give it. Keep the
+// two apart, or one slip could change both.
 import ./history { History }
-import ./holds { first_free, is_covered, is_free_for_good }
+import ./holds { check_held_from, first_free, is_held }
 import ./limits { Limit }
 import ./moments { earlier, is_as_old, is_reached }
 
@@ -50,10 +54,11 @@ internal fn Field.position_of(self, name: Text) -> Size {
 
 internal fn Field.heeds(self, kind: Text) -> Bool { @held_by.has(kind) or @paused_by.has(kind) }
 
-internal fn Field.stays_free(self, history: History, now: Moment) -> Bool {
-  claim result == not @is_held_from(history, now)
+// Whether the field is held at `from`, or at any later moment.
+internal fn Field.check_held_from(self, history: History, from: Moment) -> Bool {
+  claim result == @is_held_from(history, from)
 
-  is_free_for_good(history.holds, @held_by + @paused_by, @grace, now)
+  check_held_from(history.holds, @held_by + @paused_by, @grace, from)
 }
 
 // Returns all that any of the field's stages reveals.
@@ -110,7 +115,7 @@ internal fn Field.review(
   // `end` is the earliest expiry among the stages from `stage` on.
   var stage = @stages.size, end: Moment? = none
   while stage > current {
-    invariant every at: Moment { is_reached(end, at) == @is_past(stage, history, date, at) }
+    invariant every at: Moment { is_reached(end, at) == @is_time_up(stage, history, date, at) }
     invariant not (is_free and is_reached(end, now))
 
     expiry = @stages[stage - 1].expiry(history, date, @paused_by)
@@ -123,16 +128,16 @@ internal fn Field.review(
   Review { stage, next: first_free(history.holds, kinds, @grace, max(deadline, now)) }
 }
 
-// Whether any limit can end a stage. If none can, its detail is kept for good.
-internal fn Field.can_run_out(self, stage: Size) -> Bool {
+// Whether no limit can ever end a stage.
+internal fn Field.check_kept_for_good(self, stage: Size) -> Bool {
   require stage <= @stages.size
-  claim result == @has_limit(stage)
+  claim result == @is_kept_for_good(stage)
 
-  @stages[stage..].any(each => not each.limits.is_empty())
+  @stages[stage..].all(each => each.limits.is_empty())
 }
 
 // Whether a limit that ends a stage has expired, even if a hold keeps the field there.
-internal fn Field.has_run_out(
+internal fn Field.check_time_up(
   self,
   stage: Size,
   history: History,
@@ -140,7 +145,7 @@ internal fn Field.has_run_out(
   now: Moment,
 ) -> Bool {
   require stage <= @stages.size
-  claim result == @is_past(stage, history, date, now)
+  claim result == @is_time_up(stage, history, date, now)
 
   for each in @stages[stage..] {
     if each.expiry(history, date, @paused_by) is some(end) and end <= now { return true }
@@ -162,6 +167,7 @@ fn Stage.expiry(self, history: History, date: Moment?, paused_by: [Text]) -> Mom
 
 // The claims are written in these terms.
 
+// Whether one of the stage's own limits has expired.
 internal spec fn Stage.has_expired(
   self,
   history: History,
@@ -174,8 +180,7 @@ internal spec fn Stage.has_expired(
 
 // Whether the field is under a hold, or in its grace after one.
 internal spec fn Field.is_held(self, history: History, at: Moment) -> Bool {
-  is_covered(history.holds, @held_by, @grace, at)
-    or is_covered(history.holds, @paused_by, @grace, at)
+  is_held(history.holds, @held_by, @grace, at) or is_held(history.holds, @paused_by, @grace, at)
 }
 
 // Whether the field is held at `from`, or at any later moment.
@@ -183,8 +188,8 @@ internal spec fn Field.is_held_from(self, history: History, from: Moment) -> Boo
   any at: Moment { from <= at and @is_held(history, at) }
 }
 
-// Whether a stage's time is up, whatever holds are in force.
-internal spec fn Field.is_past(
+// Whether a limit on a stage, or on a later one, has expired, whatever holds are in force.
+internal spec fn Field.is_time_up(
   self,
   stage: Size,
   history: History,
@@ -201,7 +206,7 @@ internal spec fn Field.is_due(
   date: Moment?,
   at: Moment,
 ) -> Bool {
-  @is_past(stage, history, date, at) and not @is_held(history, at)
+  @is_time_up(stage, history, date, at) and not @is_held(history, at)
 }
 
 // The stage that a field should be in at a given time, if it was in `current`.
@@ -217,7 +222,9 @@ internal spec fn Field.stage_due(
   claim if @is_held(history, at) {
     result == current
   } else {
-    every stage in current..@stages.size { (stage < result) == @is_past(stage, history, date, at) }
+    every stage in current..@stages.size {
+      (stage < result) == @is_time_up(stage, history, date, at)
+    }
   }
 
   if @is_due(current, history, date, at) {
@@ -227,9 +234,9 @@ internal spec fn Field.stage_due(
   }
 }
 
-// Whether there's a limit on a stage, or on a later one.
-internal spec fn Field.has_limit(self, stage: Size) -> Bool {
-  any i in stage..@stages.size { @stages[i].limits.size > 0 }
+// Whether there's no limit on a stage, or on a later one.
+internal spec fn Field.is_kept_for_good(self, stage: Size) -> Bool {
+  every i in stage..@stages.size { @stages[i].limits.size == 0 }
 }
 
 // The position of a stage, where none stands for removal and comes last.
@@ -244,7 +251,7 @@ internal spec fn Field.has_distinct_stages(self) -> Bool {
 }
 
 // A value's time is never up later than a younger one's.
-internal proof fn older_is_past_first(
+internal proof fn older_is_up_first(
   field: Field,
   stage: Size,
   history: History,
@@ -252,7 +259,7 @@ internal proof fn older_is_past_first(
   younger: Moment?,
   at: Moment,
 ) {
-  claim if is_as_old(date, younger) and field.is_past(stage, history, younger, at) {
-    field.is_past(stage, history, date, at)
+  claim if is_as_old(date, younger) and field.is_time_up(stage, history, younger, at) {
+    field.is_time_up(stage, history, date, at)
   }
 }

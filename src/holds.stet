@@ -1,5 +1,7 @@
 // Holds, and the time that's free of them. Each function looks only at the holds whose kind is one
 // of `kinds`. Holds may overlap, and have to be in order of their start.
+//
+// Throughout the package, "under a hold" leaves out the grace that follows it, and "held" doesn't.
 import ./moments { is_reached }
 
 // A hold on one record. It's in force at `from`, and no longer is at `until`, which is none if it
@@ -10,9 +12,9 @@ pub data Hold { kind: Text, from: Moment, until: Moment? = none }
 // for at least `grace`. Returns none if there's no such moment.
 internal fn first_free(holds: [Hold], kinds: [Text], grace: Duration, from: Moment) -> Moment? {
   proved require is_in_order(holds)
-  claim if result is some(free) { from <= free and not is_covered(holds, kinds, grace, free) }
+  claim if result is some(free) { from <= free and not is_held(holds, kinds, grace, free) }
   claim every at: Moment {
-    if from <= at and not is_covered(holds, kinds, grace, at) { is_reached(result, at) }
+    if from <= at and not is_held(holds, kinds, grace, at) { is_reached(result, at) }
   }
 
   var free = from
@@ -30,19 +32,17 @@ internal fn first_free(holds: [Hold], kinds: [Text], grace: Duration, from: Mome
   free
 }
 
-// Whether no hold is in force at `from` or at any later moment, and no grace is either.
-internal fn is_free_for_good(holds: [Hold], kinds: [Text], grace: Duration, from: Moment) -> Bool {
-  claim result == every at: Moment {
-    if from <= at { not is_covered(holds, kinds, grace, at) }
-  }
+// Whether a hold or its grace is in force at `from`, or at any later moment.
+internal fn check_held_from(holds: [Hold], kinds: [Text], grace: Duration, from: Moment) -> Bool {
+  claim result == any at: Moment { from <= at and is_held(holds, kinds, grace, at) }
 
   for hold in holds {
     if not kinds.has(hold.kind) { continue }
-    until = hold.until else return false
-    if max(from, hold.from) - until < grace { return false }
+    until = hold.until else return true
+    if max(from, hold.from) - until < grace { return true }
   }
 
-  true
+  false
 }
 
 // Returns the first moment by which `length` of free time has passed since `from`. Returns none if
@@ -136,14 +136,15 @@ internal spec fn is_in_order(holds: [Hold]) -> Bool {
   }
 }
 
-internal spec fn is_held(holds: [Hold], kinds: [Text], at: Moment) -> Bool {
+// Whether a hold is in force. Only this can pause a clock.
+internal spec fn is_under_hold(holds: [Hold], kinds: [Text], at: Moment) -> Bool {
   any hold in holds {
     kinds.has(hold.kind) and hold.from <= at and not is_reached(hold.until, at)
   }
 }
 
 // Whether a hold is in force, or was released less than `grace` ago.
-internal spec fn is_covered(holds: [Hold], kinds: [Text], grace: Duration, at: Moment) -> Bool {
+internal spec fn is_held(holds: [Hold], kinds: [Text], grace: Duration, at: Moment) -> Bool {
   any hold in holds {
     kinds.has(hold.kind) and hold.from <= at and if hold.until is some(until) { at - until < grace }
   }
@@ -162,7 +163,8 @@ internal spec fn free_time(holds: [Hold], kinds: [Text], from: Moment, to: Momen
   claim 0 <= result <= max(to.micros() - from.micros(), 0)
 
   if to <= from { return 0 }
-  free_time(holds, kinds, from, to - 1us) + if is_held(holds, kinds, to - 1us) { 0 } else { 1 }
+  free_time(holds, kinds, from, to - 1us)
+    + if is_under_hold(holds, kinds, to - 1us) { 0 } else { 1 }
 }
 
 internal proof fn time_passes_while_free(
@@ -174,7 +176,7 @@ internal proof fn time_passes_while_free(
 ) {
   require from <= a <= b
   require every at: Moment {
-    if a <= at < b { not is_held(holds, kinds, at) }
+    if a <= at < b { not is_under_hold(holds, kinds, at) }
   }
 
   decreases b.micros() - a.micros()
@@ -195,7 +197,7 @@ proof fn time_stops_while_held(holds: [Hold], kinds: [Text], from: Moment, a: Mo
 
   claim free_time(holds, kinds, from, a) <= free_time(holds, kinds, from, b)
   claim if every at: Moment {
-    if a <= at < b { is_held(holds, kinds, at) }
+    if a <= at < b { is_under_hold(holds, kinds, at) }
   } {
     free_time(holds, kinds, from, a) == free_time(holds, kinds, from, b)
   }

@@ -8,7 +8,7 @@
 //
 // A stage is given by its position, so a higher one has less detail, and the highest is removal.
 import ./copies { is_time_up }
-import ./fields { Field, Source, older_is_past_first }
+import ./fields { Field, Source, older_is_up_first }
 import ./history { Event }
 import ./holds { Hold, time_passes_while_free }
 import ./limits { Limit }
@@ -43,7 +43,7 @@ pub fn held_field_is_untouched(
   coarsen: fn(Str, Str, Text) -> Text fails Failed,
 ) {
   claim every name, field in policy.fields {
-    if is_protected(field, old record, now) {
+    if is_held_in(field, old record, now) {
       record.fields.get(name) == (old record).fields.get(name)
     }
   }
@@ -62,7 +62,7 @@ pub fn storing_spares_held_values(
 ) {
   claim every other, field in policy.fields {
     every at: Moment {
-      if now <= at and (old record).fields.has(other) and is_protected(field, old record, at) {
+      if now <= at and (old record).fields.has(other) and is_held_in(field, old record, at) {
         record.fields.get(other) == (old record).fields.get(other)
       }
     }
@@ -77,7 +77,7 @@ pub fn plan_spares_held_fields(policy: Policy, records: [Record<Text>], now: Mom
     every reduction in result.reductions {
       records.any(record => record.id == reduction.record) and every record in records {
         if record.id == reduction.record {
-          policy.fields.get(reduction.field) is some(field) and not is_protected(field, record, now)
+          policy.fields.get(reduction.field) is some(field) and not is_held_in(field, record, now)
         }
       }
     }
@@ -231,8 +231,8 @@ pub fn free_field_catches_up(
   claim every _, field in policy.fields {
     every index in 0..field.stages.size {
       if policy.fits(old record)
-          and not is_protected(field, old record, now)
-          and field.is_past(index, (old record).history(), (old record).date_of(field), now) {
+          and not is_held_in(field, old record, now)
+          and field.is_time_up(index, (old record).history(), (old record).date_of(field), now) {
         record.stage_of(field) > index
           or (fails and index < field.stages.size - 1 and is_stuck(field, record, coarsen))
       }
@@ -316,16 +316,14 @@ pub fn late_run_catches_up(
   require punctual == late, runs.all(run => run <= now)
   claim result.punctual == result.late
     or (result.punctual and any _, field in policy.fields {
-      policy.is_stuck_copy(field, old late, now, coarsen) and not is_protected(field, late, now)
+      policy.is_stuck_copy(field, old late, now, coarsen) and not is_held_in(field, late, now)
     })
 
   claim every name, field in policy.fields {
-    if not is_protected(field, late, now) { punctual.fields.get(name) == late.fields.get(name) }
+    if not is_held_in(field, late, now) { punctual.fields.get(name) == late.fields.get(name) }
   }
 
-  claim if every _, field in policy.fields { not is_protected(field, late, now) } {
-    punctual == late
-  }
+  claim if every _, field in policy.fields { not is_held_in(field, late, now) } { punctual == late }
 
   for run in runs {
     invariant identical(punctual, Record { ..late, fields: punctual.fields })
@@ -333,7 +331,12 @@ pub fn late_run_catches_up(
     invariant every _, field in policy.fields {
       late.stage_of(field) <= punctual.stage_of(field)
         and (punctual.stage_of(field) == late.stage_of(field)
-          or field.is_past(punctual.stage_of(field) - 1, late.history(), late.date_of(field), now)
+          or field.is_time_up(
+            punctual.stage_of(field) - 1,
+            late.history(),
+            late.date_of(field),
+            now,
+          )
           or (not punctual.fields.has(field.name)
             and policy.is_stuck_copy(field, late, now, coarsen)))
     }
@@ -358,7 +361,7 @@ pub fn late_run_catches_up(
   // Both records are due to reach the same stages, and by the same values.
   spec history = late.history()
   prove every _, field in policy.fields {
-    is_protected(field, late, now)
+    is_held_in(field, late, now)
       or policy.is_stuck_copy(field, late, now, coarsen)
       or field.stage_due(punctual.stage_of(field), history, punctual.date_of(field), now)
         == field.stage_due(late.stage_of(field), history, late.date_of(field), now)
@@ -377,7 +380,7 @@ pub fn late_run_catches_up(
     if punctual.fields.has(field.name) { punctual.date_of(field) == late.date_of(field) }
   }
 
-  proof held_when_protected(policy, late, now)
+  proof held_either_way(policy, late, now)
   spec start = late
   spec midway = punctual
   var succeeded = Succeeded { punctual: true, late: true }
@@ -391,7 +394,7 @@ pub fn late_run_catches_up(
   prove every name, field in policy.fields {
     if policy.fits(start)
         and policy.is_stuck_copy(field, start, now, coarsen)
-        and not is_protected(field, start, now) {
+        and not is_held_in(field, start, now) {
       not punctual.fields.has(name) and not late.fields.has(name)
     }
   }
@@ -405,8 +408,7 @@ pub fn late_run_catches_up(
 
   // If `coarsen` stops any other field short in one of them, it stops it there in the other too.
   prove every _, field in policy.fields {
-    if not policy.is_stuck_copy(field, start, now, coarsen)
-        and not is_protected(field, start, now) {
+    if not policy.is_stuck_copy(field, start, now, coarsen) and not is_held_in(field, start, now) {
       punctual.stage_of(field) == late.stage_of(field)
     }
   } by {
@@ -483,7 +485,7 @@ pub fn no_copy_outlasts_its_sources_time(
             (old record).date_of(derived),
             now,
           ) {
-            record.stage_of(derived) > index or is_protected(derived, old record, now)
+            record.stage_of(derived) > index or is_held_in(derived, old record, now)
           }
         }
       }
@@ -495,14 +497,14 @@ pub fn no_copy_outlasts_its_sources_time(
       every index, stage in derived.stages {
         every source in stage.reveals {
           if is_own_time_up(policy, old record, source, now) {
-            record.stage_of(derived) > index or is_protected(derived, old record, now)
+            record.stage_of(derived) > index or is_held_in(derived, old record, now)
           }
         }
       }
     }
   }
 
-  proof held_when_protected(policy, record, now)
+  proof held_either_way(policy, record, now)
   proof copies_are_no_younger(policy, record, now)
   _ = policy.age(edit record, now, coarsen)
 }
@@ -560,14 +562,14 @@ pub proof fn no_copy_is_held_without_its_source(
     every stage in derived.stages {
       every source in stage.reveals {
         if is_time_up(policy.fields, source, record.history(), date, now)
-            and is_protected(derived, record, now) {
-          is_protected(policy.fields[source.field], record, now)
+            and is_held_in(derived, record, now) {
+          is_held_in(policy.fields[source.field], record, now)
         }
       }
     }
   }
 
-  held_when_protected(policy, record, now)
+  held_either_way(policy, record, now)
 }
 
 // A new value is never made older than it has to be. It's dated at the moment of storing, unless it
@@ -617,7 +619,7 @@ pub fn no_copy_outlasts_what_it_was_made_from(
         (old record).fields.get(source.field) is some(made_from)
           and if is_time_up(policy.fields, source, record.history(), made_from.date, now) {
             record.stage_of(policy.fields[name]) > index
-              or is_protected(policy.fields[name], record, now)
+              or is_held_in(policy.fields[name], record, now)
           }
       }
     }
@@ -649,7 +651,7 @@ pub fn no_copy_outlasts_what_it_was_made_from(
     }
   } by {
     spec origin = policy.fields[source.field]
-    older_is_past_first(
+    older_is_up_first(
       origin,
       origin.position(source.stage),
       history,
@@ -666,7 +668,7 @@ pub fn no_copy_outlasts_what_it_was_made_from(
     every source in stage.reveals {
       if policy.fits(before)
           and is_time_up(policy.fields, source, history, before.date_of(derived), now) {
-        record.stage_of(derived) > index or is_protected(derived, before, now)
+        record.stage_of(derived) > index or is_held_in(derived, before, now)
       }
     }
   }
@@ -715,7 +717,7 @@ proof fn copies_are_no_younger(policy: Policy, record: Record<Text>, now: Moment
   } by {
     origin = policy.fields[source.field]
     (date, younger) = (record.date_of(derived), record.date_of(origin))
-    older_is_past_first(origin, origin.position(source.stage), record.history(), date, younger, now)
+    older_is_up_first(origin, origin.position(source.stage), record.history(), date, younger, now)
   }
 }
 
@@ -724,7 +726,8 @@ spec fn has_detail(policy: Policy, record: Record<Text>, source: Source) -> Bool
     and record.stage_of(field) <= field.position(source.stage)
 }
 
-spec fn is_protected(field: Field, record: Record<Text>, at: Moment) -> Bool {
+// The laws have their own wording of `Field.is_held`, in terms of the record as its owner sees it.
+spec fn is_held_in(field: Field, record: Record<Text>, at: Moment) -> Bool {
   is_under_hold(field, record, at) or is_in_grace(field, record, at)
 }
 
@@ -746,15 +749,13 @@ spec fn is_in_grace(field: Field, record: Record<Text>, at: Moment) -> Bool {
 
 // The code treats a hold and its grace as one stretch of time. That comes to the same, in a record
 // whose holds don't end before they begin.
-proof fn held_when_protected(policy: Policy, record: Record<Text>, at: Moment) {
+proof fn held_either_way(policy: Policy, record: Record<Text>, at: Moment) {
   claim every _, field in policy.fields {
-    if field.is_held(record.history(), at) { is_protected(field, record, at) }
+    if field.is_held(record.history(), at) { is_held_in(field, record, at) }
   }
 
   claim every _, field in policy.fields {
-    if policy.fits(record) and is_protected(field, record, at) {
-      field.is_held(record.history(), at)
-    }
+    if policy.fits(record) and is_held_in(field, record, at) { field.is_held(record.history(), at) }
   }
 }
 

@@ -60,8 +60,8 @@ internal fn Limit.expiry(self, history: History, date: Moment?, paused_by: [Text
 
 // Whether this limit expires no later than the other, whatever happens, if both heed the same
 // holds.
-internal fn Limit.is_as_strict_as(self, other: Limit) -> Bool {
-  claim result == @is_within(other)
+internal fn Limit.check_as_strict_as(self, other: Limit) -> Bool {
+  claim result == @is_as_strict_as(other)
 
   // A limit of zero expires as it starts, so nothing can restart it.
   @after == other.after
@@ -74,7 +74,7 @@ internal fn Limit.is_as_strict_as(self, other: Limit) -> Bool {
 
 // Whether a limit is from the same event as another, waits only if that one does, is no longer, and
 // has no other restarts that could matter.
-internal spec fn Limit.is_within(self, other: Limit) -> Bool {
+internal spec fn Limit.is_as_strict_as(self, other: Limit) -> Bool {
   @after == other.after
     and (other.waits or not @waits)
     and @keep <= other.keep
@@ -142,7 +142,7 @@ internal proof fn stricter_expires_first(
   date: Moment?,
   at: Moment,
 ) {
-  require strict.is_within(lax), every kind in fewer_kinds { kinds.has(kind) }
+  require strict.is_as_strict_as(lax), every kind in fewer_kinds { kinds.has(kind) }
   claim if lax.has_expired(history, date, kinds, at) {
     strict.has_expired(history, date, fewer_kinds, at)
   }

@@ -109,7 +109,7 @@ fn stage_problems(field: Field) -> List<PolicyProblem> {
         problems.push_unique(:repeated_stage(field.name, stage.name))
       }
 
-      if cuts_short(later, stage) {
+      if check_ends_sooner(later, stage) {
         problems.push(:cut_short(field.name, stage.name, later.name))
       }
     }
@@ -120,11 +120,11 @@ fn stage_problems(field: Field) -> List<PolicyProblem> {
 
 // Whether one of a stage's limits could never be reached. Its author probably expected the stages'
 // times to add up, and would lose the data early.
-fn cuts_short(later: Stage, stage: Stage) -> Bool {
+fn check_ends_sooner(later: Stage, stage: Stage) -> Bool {
   claim result == ends_sooner(later, stage)
 
   stage.limits.any(limit => {
-    later.limits.any(other => other.keep < limit.keep and other.is_as_strict_as(limit))
+    later.limits.any(other => other.keep < limit.keep and other.check_as_strict_as(limit))
   })
 }
 
@@ -183,6 +183,6 @@ spec fn has_sound_sources(field: Field, fields: [Field]) -> Bool {
 
 spec fn ends_sooner(later: Stage, stage: Stage) -> Bool {
   any limit in stage.limits {
-    any other in later.limits { other.is_within(limit) and other.keep != limit.keep }
+    any other in later.limits { other.is_as_strict_as(limit) and other.keep != limit.keep }
   }
 }

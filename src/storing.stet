@@ -1,7 +1,7 @@
 // Puts a new value in a field of a record, with the date from which it ages.
 part of policy
 
-import ./copies { counts, is_dated_by, is_dated_by_a_source, is_time_up }
+import ./copies { is_dated_by, is_dated_by_a_source, is_kept_for_good, is_time_up }
 import ./fields { Source }
 import ./moments { is_as_old, is_later }
 import ./problems { CannotStore, StoreProblem }
@@ -45,7 +45,7 @@ pub fn Policy.store<Value: Owned>(
   _ = @plan_record(record, now)
 
   // The caller may give a past moment, so a hold that has begun since then has to count too.
-  if record.fields.has(name) and not field.stays_free(record.history(), now) {
+  if record.fields.has(name) and field.check_held_from(record.history(), now) {
     decline(record.id, name, :held)
   }
 
@@ -74,14 +74,14 @@ fn Policy.date_for<Value: Owned>(self, field: Field, record: Record<Value>, now:
   for index, source in sources {
     invariant every i in 0..index {
       @can_copy(sources[i], record, now)
-        and if counts(@fields, sources[i]) {
+        and if not is_kept_for_good(@fields, sources[i]) {
           is_inherited and is_as_old(date, record.fields[sources[i].field].date)
         }
     }
 
     invariant if is_inherited {
       any i in 0..index {
-        counts(@fields, sources[i]) and date == record.fields[sources[i].field].date
+        not is_kept_for_good(@fields, sources[i]) and date == record.fields[sources[i].field].date
       }
     } else {
       date == now
@@ -95,11 +95,11 @@ fn Policy.date_for<Value: Owned>(self, field: Field, record: Record<Value>, now:
       decline(record.id, field.name, :source_reduced(source))
     }
 
-    if origin.has_run_out(revealed, history, kept.date, now) {
+    if origin.check_time_up(revealed, history, kept.date, now) {
       decline(record.id, field.name, :source_expired(source))
     }
 
-    if not origin.can_run_out(revealed) { continue }
+    if origin.check_kept_for_good(revealed) { continue }
     if not is_inherited or is_later(date, kept.date) { date = kept.date }
     is_inherited = true
   }
@@ -125,7 +125,8 @@ fn Policy.later_copy<Value: Owned>(
   for name, kept in record.fields {
     if name == field.name or not is_later(kept.date, date) { continue }
     for source in @fields[name].sources() {
-      if source.field == field.name and field.can_run_out(field.position_of(source.stage)) {
+      if source.field == field.name
+          and not field.check_kept_for_good(field.position_of(source.stage)) {
         return name
       }
     }
@@ -197,7 +198,7 @@ spec fn Policy.is_date_for<Value: Owned>(
   if not is_dated_by_a_source(@fields, field) { return date == now }
   is_as_old_as_its_sources(@fields, field, date, record) and any stage in field.stages {
     any source in stage.reveals {
-      counts(@fields, source)
+      not is_kept_for_good(@fields, source)
         and record.fields.get(source.field) is some(kept)
         and kept.date == date
     }
