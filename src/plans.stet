@@ -1,11 +1,10 @@
 // Works out what's due for records, without changing them.
 part of policy
 
-import ./copies { is_as_old_as_its_sources, older_source }
 import ./history { History }
 import ./moments { earlier, is_reached }
-import ./problems { InvalidRecord, RecordProblem }
-import ./records { Kept, Record }
+import ./problems { InvalidRecord }
+import ./records { Record }
 
 // Takes one field of one record from the stage `from` to the stage `to`, or removes it if `to` is
 // none. A late run may coarsen a field by several stages, and `via` then lists those in between.
@@ -113,7 +112,9 @@ pub fn Policy.plan_record<Value: Owned>(self, record: Record<Value>, now: Moment
     now < next and any _, field in @fields { is_due_again(field, record, past, now, next) }
   }
 
-  if history_problem(self, record) is some(problem) { refuse(record.id, problem) }
+  // These are the checks of `validate`, with each field's made in its turn, so that it's only
+  // looked up once.
+  @validate_history(record)
 
   history = record.history()
   var plan = Plan { reductions: [], next: none }
@@ -141,12 +142,7 @@ pub fn Policy.plan_record<Value: Owned>(self, record: Record<Value>, now: Moment
       now < next and any _, field in @fields { is_due_again(field, record, history, now, next) }
     }
 
-    field = @fields.get(name) else refuse(record.id, :unknown_field(name))
-    current = field.find_stage(kept.stage) else refuse(record.id, :unknown_stage(name, kept.stage))
-    if older_source(@fields, field, kept.date, record) is some(source) {
-      refuse(record.id, :later_than_source(name, source))
-    }
-
+    (field, current) = @validate_field(record, name, kept)
     review = field.review(current, history, kept.date, now)
     plan.next = earlier(plan.next, review.next)
     if review.stage > current {
@@ -165,52 +161,7 @@ fn reduction(record: Str, field: Field, from: Size, to: Size) -> Reduction {
   Reduction { ..removal, via: field.stages[from + 1..to].map(stage => stage.name), to: target.name }
 }
 
-fn history_problem<Value: Owned>(policy: Policy, record: Record<Value>) -> RecordProblem? {
-  claim (result is none) == policy.fits_history(record)
-
-  for event in record.events {
-    if not policy.events.has(event.name) { return :unknown_event(event.name) }
-  }
-
-  for hold in record.holds {
-    if not policy.holds.has(hold.kind) { return :unknown_hold(hold.kind) }
-    if hold.until is some(until) and until < hold.from { return :backward_hold(hold.kind) }
-  }
-
-  none
-}
-
-fn refuse(record: Str, take problem: RecordProblem) -> never {
-  fail InvalidRecord { record, problem }
-}
-
 // The claims are written in these terms.
-
-// Whether the policy knows every name in a record, its holds make sense, and no copy in it is dated
-// later than a source that counts.
-internal spec fn Policy.fits<Value: Owned>(self, record: Record<Value>) -> Bool {
-  @fits_history(record) and every name, kept in record.fields { @fits_field(record, name, kept) }
-}
-
-spec fn Policy.fits_field<Value: Owned>(
-  self,
-  record: Record<Value>,
-  name: Text,
-  kept: Kept<Value>,
-) -> Bool {
-  @has_stage(name, kept.stage)
-    and is_as_old_as_its_sources(@fields, @fields[name], kept.date, record)
-}
-
-spec fn Policy.fits_history<Value: Owned>(self, record: Record<Value>) -> Bool {
-  (every event in record.events { @events.has(event.name) }) and every hold in record.holds {
-    @holds.has(hold.kind) and hold.from <= (hold.until else hold.from)
-  }
-}
-
-spec fn Policy.has_stage(self, name: Text, stage: Text) -> Bool {
-  @fields.get(name) is some(field) and field.position(stage) < field.stages.size
-}
 
 // Whether a reduction takes a field from its present stage to the later one that's due.
 internal spec fn Policy.is_called_for<Value: Owned>(

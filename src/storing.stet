@@ -40,9 +40,7 @@ pub fn Policy.store<Value: Owned>(
   }
 
   field = @fields.get(name) else decline(record.id, name, :unknown_field)
-
-  // Only a valid record can be planned.
-  _ = @plan_record(record, now)
+  @validate(record)
 
   // The caller may give a past moment, so a hold that has begun since then has to count too.
   if record.fields.has(name) and field.check_held_from(record.history(), now) {
