@@ -6,9 +6,7 @@
 import ./fields { Field, Source }
 import ./history { History }
 import ./limits { Limit, stricter_expires_first }
-import ./moments { is_as_old, is_later }
 import ./problems { PolicyProblem }
-import ./records { Record }
 
 internal fn copy_problems(fields: Map<Text, Field>) -> List<PolicyProblem> {
   claim result.is_empty() == every _, derived in fields { is_tied_to_its_sources(fields, derived) }
@@ -104,30 +102,6 @@ fn hold_problems(derived: Field, origin: Field) -> List<PolicyProblem> {
   problems
 }
 
-// Returns a source of `derived` that counts toward its date, and that's older than `date` in this
-// record. A copy with that date would outlive it.
-internal fn older_source<Value: Owned>(
-  fields: Map<Text, Field>,
-  derived: Field,
-  date: Moment?,
-  record: Record<Value>,
-) -> Text? {
-  proved require follows_its_sources(fields, derived)
-  claim (result is none) == is_as_old_as_its_sources(fields, derived, date, record)
-
-  if date is none { return none }
-  for stage in derived.stages {
-    for source in stage.reveals {
-      kept = record.fields.get(source.field) else continue
-      if not is_later(date, kept.date) { continue }
-      origin = fields[source.field]
-      if not origin.check_kept_for_good(origin.position_of(source.stage)) { return source.field }
-    }
-  }
-
-  none
-}
-
 // Whether a stage of `derived`, or any later one, reveals a source whose time is up. That's judged
 // from the copy's `date`, since the value that it was made from may have been replaced.
 internal fn check_gives_away(
@@ -153,45 +127,6 @@ internal fn check_gives_away(
 
 // The claims are written in these terms.
 
-// Whether the detail that a source names is kept for good. Then it doesn't count toward a copy's
-// date, since nothing can outlive it.
-internal spec fn is_kept_for_good(fields: Map<Text, Field>, source: Source) -> Bool {
-  origin = fields.get(source.field) else return true
-  origin.is_kept_for_good(origin.position(source.stage))
-}
-
-// Whether any source counts toward a field's date.
-internal spec fn is_dated_by_a_source(fields: Map<Text, Field>, derived: Field) -> Bool {
-  any stage in derived.stages {
-    any source in stage.reveals { not is_kept_for_good(fields, source) }
-  }
-}
-
-// Whether `origin` is one that does.
-internal spec fn is_dated_by(fields: Map<Text, Field>, derived: Field, origin: Field) -> Bool {
-  any stage in derived.stages {
-    any source in stage.reveals {
-      source.field == origin.name and not is_kept_for_good(fields, source)
-    }
-  }
-}
-
-// Whether a date is no later than that of any source that counts, and that the record has.
-internal spec fn is_as_old_as_its_sources<Value: Owned>(
-  fields: Map<Text, Field>,
-  derived: Field,
-  date: Moment?,
-  record: Record<Value>,
-) -> Bool {
-  every stage in derived.stages {
-    every source in stage.reveals {
-      if not is_kept_for_good(fields, source) and record.fields.get(source.field) is some(kept) {
-        is_as_old(date, kept.date)
-      }
-    }
-  }
-}
-
 internal spec fn gives_away(
   fields: Map<Text, Field>,
   derived: Field,
@@ -201,20 +136,8 @@ internal spec fn gives_away(
   at: Moment,
 ) -> Bool {
   any i in stage..derived.stages.size {
-    any source in derived.stages[i].reveals { is_time_up(fields, source, history, date, at) }
+    any source in derived.stages[i].reveals { source.is_time_up(fields, history, date, at) }
   }
-}
-
-// Whether a limit that ends a source's stage has expired, whatever holds are in force.
-internal spec fn is_time_up(
-  fields: Map<Text, Field>,
-  source: Source,
-  history: History,
-  date: Moment?,
-  at: Moment,
-) -> Bool {
-  fields.get(source.field) is some(origin)
-    and origin.is_time_up(origin.position(source.stage), history, date, at)
 }
 
 internal spec fn follows_its_sources(fields: Map<Text, Field>, derived: Field) -> Bool {

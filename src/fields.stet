@@ -136,6 +136,15 @@ internal fn Field.check_kept_for_good(self, stage: Size) -> Bool {
   @stages[stage..].all(each => each.limits.is_empty())
 }
 
+// The same, for the stage that a source names among a policy's fields.
+internal fn Source.check_kept_for_good(self, fields: Map<Text, Field>) -> Bool {
+  proved require fields.get(@field) is some(origin) and origin.position(@stage) < origin.stages.size
+  claim result == @is_kept_for_good(fields)
+
+  origin = fields[@field]
+  origin.check_kept_for_good(origin.position_of(@stage))
+}
+
 // Whether a limit that ends a stage has expired, even if a hold keeps the field there.
 internal fn Field.check_time_up(
   self,
@@ -237,6 +246,23 @@ internal spec fn Field.stage_due(
 // Whether there's no limit on a stage, or on a later one.
 internal spec fn Field.is_kept_for_good(self, stage: Size) -> Bool {
   every i in stage..@stages.size { @stages[i].limits.size == 0 }
+}
+
+// These two ask the same of the stage that a source names among a policy's fields.
+internal spec fn Source.is_kept_for_good(self, fields: Map<Text, Field>) -> Bool {
+  origin = fields.get(@field) else return true
+  origin.is_kept_for_good(origin.position(@stage))
+}
+
+internal spec fn Source.is_time_up(
+  self,
+  fields: Map<Text, Field>,
+  history: History,
+  date: Moment?,
+  at: Moment,
+) -> Bool {
+  fields.get(@field) is some(origin)
+    and origin.is_time_up(origin.position(@stage), history, date, at)
 }
 
 // The position of a stage, where none stands for removal and comes last.

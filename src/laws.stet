@@ -7,7 +7,6 @@
 // Each law takes `coarsen` as a parameter, so that it's proved for any function without effects.
 //
 // A stage is given by its position, so a higher one has less detail, and the highest is removal.
-import ./copies { is_time_up }
 import ./fields { Field, Source, older_is_up_first }
 import ./history { Event }
 import ./holds { Hold, time_passes_while_free }
@@ -478,9 +477,8 @@ pub fn no_copy_outlasts_its_sources_time(
     every _, derived in policy.fields {
       every index, stage in derived.stages {
         every source in stage.reveals {
-          if is_time_up(
+          if source.is_time_up(
             policy.fields,
-            source,
             (old record).history(),
             (old record).date_of(derived),
             now,
@@ -540,7 +538,7 @@ pub fn no_copy_outlives_its_source(
             and not policy.fields[source.field].is_held(record.history(), now) {
           record.stage_of(derived) > index
             or (derived.is_due(index, record.history(), record.date_of(derived), now)
-              and is_time_up(policy.fields, source, record.history(), record.date_of(derived), now))
+              and source.is_time_up(policy.fields, record.history(), record.date_of(derived), now))
         }
       }
     }
@@ -561,7 +559,7 @@ pub proof fn no_copy_is_held_without_its_source(
   claim every _, derived in policy.fields {
     every stage in derived.stages {
       every source in stage.reveals {
-        if is_time_up(policy.fields, source, record.history(), date, now)
+        if source.is_time_up(policy.fields, record.history(), date, now)
             and is_held_in(derived, record, now) {
           is_held_in(policy.fields[source.field], record, now)
         }
@@ -617,7 +615,7 @@ pub fn no_copy_outlasts_what_it_was_made_from(
     every index, stage in policy.fields[name].stages {
       every source in stage.reveals {
         (old record).fields.get(source.field) is some(made_from)
-          and if is_time_up(policy.fields, source, record.history(), made_from.date, now) {
+          and if source.is_time_up(policy.fields, record.history(), made_from.date, now) {
             record.stage_of(policy.fields[name]) > index
               or is_held_in(policy.fields[name], record, now)
           }
@@ -645,8 +643,8 @@ pub fn no_copy_outlasts_what_it_was_made_from(
   prove every stage in derived.stages {
     every source in stage.reveals {
       if (old record).fields.get(source.field) is some(made_from)
-          and is_time_up(policy.fields, source, history, made_from.date, now) {
-        is_time_up(policy.fields, source, history, date, now)
+          and source.is_time_up(policy.fields, history, made_from.date, now) {
+        source.is_time_up(policy.fields, history, date, now)
       }
     }
   } by {
@@ -667,7 +665,7 @@ pub fn no_copy_outlasts_what_it_was_made_from(
   prove every index, stage in derived.stages {
     every source in stage.reveals {
       if policy.fits(before)
-          and is_time_up(policy.fields, source, history, before.date_of(derived), now) {
+          and source.is_time_up(policy.fields, history, before.date_of(derived), now) {
         record.stage_of(derived) > index or is_held_in(derived, before, now)
       }
     }
@@ -699,7 +697,7 @@ spec fn has_had_full_length(
 // Whether the time is up for a source's stage, by the date of the value that the source has now.
 spec fn is_own_time_up(policy: Policy, record: Record<Text>, source: Source, now: Moment) -> Bool {
   record.fields.get(source.field) is some(kept)
-    and is_time_up(policy.fields, source, record.history(), kept.date, now)
+    and source.is_time_up(policy.fields, record.history(), kept.date, now)
 }
 
 // A copy is at least as old as any source whose time can be up, so by its date it's up no later.
@@ -710,7 +708,7 @@ proof fn copies_are_no_younger(policy: Policy, record: Record<Text>, now: Moment
         if policy.fits(record)
             and record.fields.has(derived.name)
             and is_own_time_up(policy, record, source, now) {
-          is_time_up(policy.fields, source, record.history(), record.date_of(derived), now)
+          source.is_time_up(policy.fields, record.history(), record.date_of(derived), now)
         }
       }
     }

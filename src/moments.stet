@@ -9,6 +9,18 @@ internal fn is_later(date: Moment?, other: Moment?) -> Bool {
   moment > (other else return true)
 }
 
+internal fn oldest(dates: [Moment?]) -> Moment? {
+  require not dates.is_empty()
+  claim dates.has(result) and every date in dates { is_as_old(result, date) }
+
+  var found = dates[0]
+  for date in dates {
+    if is_later(found, date) { found = date }
+  }
+
+  found
+}
+
 // Returns the earlier of two deadlines, where none means never.
 internal fn earlier(a: Moment?, b: Moment?) -> Moment? {
   if a is some(first) and b is some(second) { min(first, second) } else { a else b }

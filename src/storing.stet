@@ -1,7 +1,7 @@
-// Puts a new value in a field of a record, with the date from which it ages.
+// Puts a new value in a field of a record, unless that would lose or leak something.
+// dating.stet works out the date from which it ages.
 part of policy
 
-import ./copies { is_dated_by, is_dated_by_a_source, is_kept_for_good, is_time_up }
 import ./fields { Source }
 import ./moments { is_as_old, is_later }
 import ./problems { CannotStore, StoreProblem }
@@ -47,6 +47,8 @@ pub fn Policy.store<Value: Owned>(
     decline(record.id, name, :held)
   }
 
+  if @copying_problem(field, record, now) is some(problem) { decline(record.id, name, problem) }
+
   date = @date_for(field, record, now)
   if @later_copy(field, date, record) is some(other) {
     decline(record.id, name, :later_copy(other))
@@ -59,75 +61,24 @@ pub fn Policy.store<Value: Owned>(
   record.fields[name] = Kept { stage: field.stages[0].name, value, date }
 }
 
-// Returns the date for a value that's stored now. Fails if it's a copy that can't be made.
-fn Policy.date_for<Value: Owned>(self, field: Field, record: Record<Value>, now: Moment) -> Moment?
-    fails CannotStore {
-  proved require @fits(record) and follows_its_sources(@fields, field)
-  claim succeeds == @has_its_sources(field, record, now)
-  claim if succeeds { @is_date_for(field, record, now, result) }
-
-  sources = field.sources()
-  history = record.history()
-  var date: Moment? = now, is_inherited = false
-  for index, source in sources {
-    invariant every i in 0..index {
-      @can_copy(sources[i], record, now)
-        and if not is_kept_for_good(@fields, sources[i]) {
-          is_inherited and is_as_old(date, record.fields[sources[i].field].date)
-        }
-    }
-
-    invariant if is_inherited {
-      any i in 0..index {
-        not is_kept_for_good(@fields, sources[i]) and date == record.fields[sources[i].field].date
-      }
-    } else {
-      date == now
-    }
-
-    kept =
-      record.fields.get(source.field) else decline(record.id, field.name, :source_absent(source))
-    origin = @fields[source.field]
-    revealed = origin.position_of(source.stage)
-    if origin.position_of(kept.stage) > revealed {
-      decline(record.id, field.name, :source_reduced(source))
-    }
-
-    if origin.check_time_up(revealed, history, kept.date, now) {
-      decline(record.id, field.name, :source_expired(source))
-    }
-
-    if origin.check_kept_for_good(revealed) { continue }
-    if not is_inherited or is_later(date, kept.date) { date = kept.date }
-    is_inherited = true
-  }
-
-  date
-}
-
-// Returns another field of the record that takes its date from this one, and is dated later than
-// `date`.
-fn Policy.later_copy<Value: Owned>(
+// If the field is a copy that can't be made now, returns what's wrong with the first source at
+// fault.
+fn Policy.copying_problem<Value: Owned>(
   self,
   field: Field,
-  date: Moment?,
   record: Record<Value>,
-) -> Text? {
-  proved require @fits(record) and @fields.get(field.name) == field
-  claim (result is none) == every name, kept in record.fields {
-    if name != field.name and is_dated_by(@fields, @fields[name], field) {
-      is_as_old(kept.date, date)
-    }
-  }
+  now: Moment,
+) -> StoreProblem? {
+  proved require @fits(record) and follows_its_sources(@fields, field)
+  claim (result is none) == @has_its_sources(field, record, now)
 
-  for name, kept in record.fields {
-    if name == field.name or not is_later(kept.date, date) { continue }
-    for source in @fields[name].sources() {
-      if source.field == field.name
-          and not field.check_kept_for_good(field.position_of(source.stage)) {
-        return name
-      }
-    }
+  history = record.history()
+  for source in field.sources() {
+    kept = record.fields.get(source.field) else return :source_absent(source)
+    origin = @fields[source.field]
+    revealed = origin.position_of(source.stage)
+    if origin.position_of(kept.stage) > revealed { return :source_reduced(source) }
+    if origin.check_time_up(revealed, history, kept.date, now) { return :source_expired(source) }
   }
 
   none
@@ -150,9 +101,9 @@ spec fn Policy.may_store<Value: Owned>(
     and @has_its_sources(field, record, now)
     and every name, kept in record.fields {
       // Neither the value that's replaced nor a copy that it dates may be later than the new one.
-      if name == field.name or is_dated_by(@fields, @fields[name], field) {
-        if is_dated_by_a_source(@fields, field) {
-          is_as_old_as_its_sources(@fields, field, kept.date, record)
+      if name == field.name or @is_dated_by(@fields[name], field) {
+        if @is_dated_by_a_source(field) {
+          @is_as_old_as_its_sources(field, kept.date, record)
         } else {
           is_as_old(kept.date, now)
         }
@@ -181,24 +132,5 @@ spec fn Policy.can_copy<Value: Owned>(
   origin = @fields.get(source.field) else return false
   kept = record.fields.get(source.field) else return false
   origin.position(kept.stage) <= origin.position(source.stage)
-    and not is_time_up(@fields, source, record.history(), kept.date, now)
-}
-
-// Whether a date is the earliest among the sources that count, or the moment of storing if none
-// does.
-spec fn Policy.is_date_for<Value: Owned>(
-  self,
-  field: Field,
-  record: Record<Value>,
-  now: Moment,
-  date: Moment?,
-) -> Bool {
-  if not is_dated_by_a_source(@fields, field) { return date == now }
-  is_as_old_as_its_sources(@fields, field, date, record) and any stage in field.stages {
-    any source in stage.reveals {
-      not is_kept_for_good(@fields, source)
-        and record.fields.get(source.field) is some(kept)
-        and kept.date == date
-    }
-  }
+    and not source.is_time_up(@fields, record.history(), kept.date, now)
 }

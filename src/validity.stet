@@ -1,7 +1,6 @@
 // Decides whether a record is valid, and refuses it if it isn't.
 part of policy
 
-import ./copies { is_as_old_as_its_sources, older_source }
 import ./problems { InvalidRecord, RecordProblem }
 import ./records { Kept, Record }
 
@@ -48,7 +47,7 @@ fn Policy.validate_field<Value: Owned>(
 
   field = @fields.get(name) else refuse(record.id, :unknown_field(name))
   stage = field.find_stage(kept.stage) else refuse(record.id, :unknown_stage(name, kept.stage))
-  if older_source(@fields, field, kept.date, record) is some(source) {
+  if @older_source(field, kept.date, record) is some(source) {
     refuse(record.id, :later_than_source(name, source))
   }
 
@@ -73,8 +72,7 @@ spec fn Policy.fits_field<Value: Owned>(
   name: Text,
   kept: Kept<Value>,
 ) -> Bool {
-  @has_stage(name, kept.stage)
-    and is_as_old_as_its_sources(@fields, @fields[name], kept.date, record)
+  @has_stage(name, kept.stage) and @is_as_old_as_its_sources(@fields[name], kept.date, record)
 }
 
 spec fn Policy.fits_history<Value: Owned>(self, record: Record<Value>) -> Bool {
