@@ -1,8 +1,6 @@
 // Makes the reductions that are due, for a record that's in memory.
 part of policy
 
-import ./copies { gives_away, check_gives_away }
-
 // Brings a record up to date, and returns what was done and when to look again.
 //
 // `coarsen(field, stage, value)` returns the value for `stage`, given the value for the stage just
@@ -127,8 +125,13 @@ pub fn Policy.age<Value: Owned + Copy, E>(
     record.fields[reduction.field] = kept
   }
 
-  prove every _, field in @fields { @is_judged_alike(field, before, record, now, coarsen) } by {
-    judged_alike(self, field, before, record, now, coarsen)
+  prove every _, field in @fields {
+    if record.fields.has(field.name) {
+      @must_go(field, record.stage_of(field), history, before.date_of(field), now)
+        == (@is_stuck_copy(field, before, now, coarsen) and not field.is_held(history, now))
+    }
+  } by {
+    stuck_copies_must_go(self, field, before, record, now, coarsen)
   }
 
   proof still_fits(self, before, record)
@@ -138,47 +141,6 @@ pub fn Policy.age<Value: Owned + Copy, E>(
   }
 
   plan
-}
-
-// Removes each field that `coarsen` has left behind its schedule, if it gives away a source whose
-// time is up.
-fn Policy.remove_stuck_copies<Value: Owned>(self, edit record: Record<Value>, now: Moment) {
-  spec before = old record
-
-  proved require @fits(record)
-  claim @fits(record) and identical(record, Record { ..before, fields: record.fields })
-  claim every name, field in @fields {
-    if @is_overdue_copy(
-      field,
-      before.stage_of(field),
-      before.history(),
-      before.date_of(field),
-      now,
-    ) {
-      not record.fields.has(name)
-    } else {
-      identical(record.fields.get(name), before.fields.get(name))
-    }
-  }
-
-  history = record.history()
-  record.fields.retain((name, kept) => not @must_go(name, kept, history, now))
-  proof still_fits(self, before, record)
-}
-
-fn Policy.must_go<Value: Owned>(
-  self,
-  name: Text,
-  kept: Kept<Value>,
-  history: History,
-  now: Moment,
-) -> Bool {
-  proved require @has_stage(name, kept.stage)
-
-  field = @fields[name]
-  current = field.position_of(kept.stage)
-  check_gives_away(@fields, field, current, history, kept.date, now)
-    and field.review(current, history, kept.date, now).stage > current
 }
 
 // The claims are written in these terms.
@@ -244,68 +206,6 @@ internal spec fn is_stuck<Value: Owned + Copy, E>(
   stage = field.stages.get(record.stage_of(field) + 1) else return false
   _ = coarsen(field.name, stage.name, kept.value) catch _ { return true }
   false
-}
-
-// Whether `coarsen` can't take a field beyond some stage, and that one or a later one reveals a
-// source whose time is up by the field's own date.
-internal spec fn Policy.is_stuck_copy<Value: Owned + Copy, E>(
-  self,
-  field: Field,
-  record: Record<Value>,
-  now: Moment,
-  coarsen: fn(Str, Str, Value) -> Value fails E,
-) -> Bool {
-  any stop in record.stage_of(field)..field.stages.size - 1 {
-    value_at(field, record, stop, coarsen) is not none
-      and value_at(field, record, stop + 1, coarsen) is none
-      and gives_away(@fields, field, stop, record.history(), record.date_of(field), now)
-  }
-}
-
-// The same, as it's seen after a run: the field is still due, and would give a source away.
-spec fn Policy.is_overdue_copy(
-  self,
-  field: Field,
-  stage: Size,
-  history: History,
-  date: Moment?,
-  now: Moment,
-) -> Bool {
-  field.is_due(stage, history, date, now) and gives_away(@fields, field, stage, history, date, now)
-}
-
-// Whether those two agree about a field that a run has kept.
-spec fn Policy.is_judged_alike<Value: Owned + Copy, E>(
-  self,
-  field: Field,
-  before: Record<Value>,
-  after: Record<Value>,
-  now: Moment,
-  coarsen: fn(Str, Str, Value) -> Value fails E,
-) -> Bool {
-  not after.fields.has(field.name)
-    or @is_overdue_copy(field, after.stage_of(field), before.history(), before.date_of(field), now)
-      == (@is_stuck_copy(field, before, now, coarsen) and not field.is_held(before.history(), now))
-}
-
-// They do, since there's only one stage at which `coarsen` can stop.
-proof fn judged_alike<Value: Owned + Copy, E>(
-  policy: Policy,
-  field: Field,
-  before: Record<Value>,
-  after: Record<Value>,
-  now: Moment,
-  coarsen: fn(Str, Str, Value) -> Value fails E,
-) {
-  require follows_its_sources(policy.fields, field)
-  require is_caught_up(field, before, after, now, coarsen)
-  require if after.fields.get(field.name) is some(kept) {
-    identical(value_at(field, before, after.stage_of(field), coarsen), some(kept.value))
-  }
-
-  claim policy.is_judged_alike(field, before, after, now, coarsen)
-
-  made_in_turn(field, before, after.stage_of(field), coarsen)
 }
 
 // A stage can only be made if all those on the way to it can.

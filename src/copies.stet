@@ -1,5 +1,5 @@
-// Checks that no derived field can keep detail longer than its source, and says when one that
-// couldn't be coarsened has to go.
+// Checks that no derived field can keep detail longer than its source. This is part of checking a
+// policy. For the copies in a record, see dating.stet and stuck.stet.
 //
 // It compares each copy with its direct sources only. That covers a copy of a copy too, since each
 // link of the chain ends no later than the one before it.
@@ -102,43 +102,7 @@ fn hold_problems(derived: Field, origin: Field) -> List<PolicyProblem> {
   problems
 }
 
-// Whether a stage of `derived`, or any later one, reveals a source whose time is up. That's judged
-// from the copy's `date`, since the value that it was made from may have been replaced.
-internal fn check_gives_away(
-  fields: Map<Text, Field>,
-  derived: Field,
-  stage: Size,
-  history: History,
-  date: Moment?,
-  now: Moment,
-) -> Bool {
-  proved require stage <= derived.stages.size and follows_its_sources(fields, derived)
-  claim result == gives_away(fields, derived, stage, history, date, now)
-
-  for each in derived.stages[stage..] {
-    for source in each.reveals {
-      origin = fields[source.field]
-      if origin.check_time_up(origin.position_of(source.stage), history, date, now) { return true }
-    }
-  }
-
-  false
-}
-
 // The claims are written in these terms.
-
-internal spec fn gives_away(
-  fields: Map<Text, Field>,
-  derived: Field,
-  stage: Size,
-  history: History,
-  date: Moment?,
-  at: Moment,
-) -> Bool {
-  any i in stage..derived.stages.size {
-    any source in derived.stages[i].reveals { source.is_time_up(fields, history, date, at) }
-  }
-}
 
 internal spec fn follows_its_sources(fields: Map<Text, Field>, derived: Field) -> Bool {
   every index, stage in derived.stages {

@@ -1,5 +1,5 @@
 // A policy, and the checks that it has to pass before it can be used.
-part validity, plans, aging, reporting, storing, dating
+part validity, plans, aging, stuck, reporting, storing, dating
 
 import ./copies { copy_problems, follows_its_sources, is_tied_to, is_tied_to_its_sources }
 import ./fields { Field, Stage }
