@@ -37,6 +37,13 @@ pub fn Policy.age<Value: Owned + Copy, E>(
     }
   }
 
+  // Whatever `coarsen` does, no copy that has to go is left.
+  claim if @fits(before) {
+    every _, field in @fields {
+      not @must_go(field, record.stage_of(field), history, before.date_of(field), now)
+    }
+  }
+
   claim every name, field in @fields {
     field.is_due(before.stage_of(field), history, before.date_of(field), now)
       or identical(record.fields.get(name), before.fields.get(name))
@@ -216,6 +223,8 @@ internal spec fn value_at<Value: Owned + Copy, E>(
   to: Int,
   coarsen: fn(Str, Str, Value) -> Value fails E,
 ) -> Value? {
+  claim if to <= record.stage_of(field) { identical(result, record.fields.get(field.name)?.value) }
+
   coarsened(field, try record.fields.get(field.name), to, coarsen)
 }
 
@@ -316,6 +325,14 @@ proof fn caught_up<Value: Owned + Copy, E>(
       identical(value_at(field, before, after.stage_of(field), coarsen), some(kept.value))
     }
   }
+
+  claim (every each in policy.plan_record(before, now).reductions {
+    each.to is none or after.fields.get(each.field)?.stage == each.to
+  })
+    == every _, field in policy.fields {
+      after.stage_of(field)
+        == field.stage_due(before.stage_of(field), history, before.date_of(field), now)
+    }
 
   claim policy.fits(after) by { still_fits(policy, before, after) }
   claim every name, field in policy.fields {

@@ -18,9 +18,23 @@ fn Policy.date_for<Value: Owned>(
 
   claim @is_date_for(field, record, now, result)
 
-  counted = field.sources().filter(source => not source.check_kept_for_good(@fields))
-  if counted.is_empty() { return now }
-  oldest(counted.map(source => record.fields[source.field].date))
+  sources = field.sources()
+  var dates = List<Moment?>()
+  for index, source in sources {
+    invariant every i in 0..index {
+      sources[i].is_kept_for_good(@fields) or dates.has(record.fields[sources[i].field].date)
+    }
+
+    invariant every date in dates {
+      any i in 0..index {
+        not sources[i].is_kept_for_good(@fields) and date == record.fields[sources[i].field].date
+      }
+    }
+
+    if not source.check_kept_for_good(@fields) { dates.push(record.fields[source.field].date) }
+  }
+
+  if dates.is_empty() { now } else { oldest(dates) }
 }
 
 // Returns a source of `derived` that counts toward its date, and that's older than `date` in this

@@ -46,8 +46,7 @@ internal fn Field.find_stage(self, name: Str) -> Size? {
 
 // Returns the position of a stage that's named in a policy or a record which has been checked.
 internal fn Field.position_of(self, name: Text) -> Size {
-  proved require @position(name) < @stages.size
-  claim result == @position(name)
+  claim result == @position(name) and result < @stages.size
 
   @find_stage(name) else panic("the policy and the record were checked")
 }

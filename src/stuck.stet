@@ -18,6 +18,7 @@ fn Policy.remove_stuck_copies<Value: Owned>(self, edit record: Record<Value>, no
 
   proved require @fits(record)
   claim @fits(record) and identical(record, Record { ..before, fields: record.fields })
+  claim keeps_its_dates(before, record)
   claim every name, field in @fields {
     if @must_go(field, before.stage_of(field), before.history(), before.date_of(field), now) {
       not record.fields.has(name)
@@ -38,7 +39,6 @@ fn Policy.check_must_go<Value: Owned>(
   history: History,
   now: Moment,
 ) -> Bool {
-  proved require @has_stage(name, kept.stage)
   claim result
     == @must_go(@fields[name], @fields[name].position(kept.stage), history, kept.date, now)
 
