@@ -90,9 +90,9 @@ fn remove_fields<Value: Owned>(edit record: Record<Value>, reductions: [Reductio
   }
 
   // Removing the fields one by one would go through all the others each time.
-  var removed = Set<Text>()
+  var removed = Set<Str>()
   for index, reduction in reductions {
-    invariant every name: Text {
+    invariant every name: Str {
       removed.has(name)
         == any i in 0..index { reductions[i].field == name and reductions[i].to is none }
     }
