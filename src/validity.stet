@@ -9,13 +9,7 @@ fn Policy.validate<Value: Owned>(self, record: Record<Value>) fails InvalidRecor
   claim succeeds == @fits(record)
 
   @validate_history(record)
-  for name, kept in record.fields {
-    invariant every done, each in record.fields {
-      _rest.has(done) or @fits_field(record, done, each)
-    }
-
-    _ = @validate_field(record, name, kept)
-  }
+  for name, kept in record.fields { _ = @validate_field(record, name, kept) }
 }
 
 fn Policy.validate_history<Value: Owned>(self, record: Record<Value>) fails InvalidRecord {
