@@ -228,6 +228,37 @@ internal spec fn value_at<Value: Owned + Copy, E>(
   coarsened(field, try record.fields.get(field.name), to, coarsen)
 }
 
+// Whether a field has gone from its stage in `before` to the one that's due, or else as near to it
+// as `coarsen` allows. Removal needs no calls, so nothing stops it.
+internal spec fn is_caught_up<Value: Owned + Copy, E>(
+  field: Field,
+  before: Record<Value>,
+  after: Record<Value>,
+  now: Moment,
+  coarsen: fn(Str, Str, Value) -> Value fails E,
+) -> Bool {
+  to = field.stage_due(before.stage_of(field), before.history(), before.date_of(field), now)
+  reached = after.stage_of(field)
+  reached == to
+    or (before.stage_of(field) <= reached < to
+      and to < field.stages.size
+      and is_stuck(field, after, coarsen))
+}
+
+// Whether `coarsen` fails on the value that a field has now, for the stage that comes next.
+internal spec fn is_stuck<Value: Owned + Copy, E>(
+  field: Field,
+  record: Record<Value>,
+  coarsen: fn(Str, Str, Value) -> Value fails E,
+) -> Bool {
+  kept = record.fields.get(field.name) else return false
+  stage = field.stages.get(record.stage_of(field) + 1) else return false
+  _ = coarsen(field.name, stage.name, kept.value) catch _ { return true }
+  false
+}
+
+// The terms and lemmas below lead from the helpers' claims to those of `age`.
+
 // Whether a reduction leads from a value's stage to a later one, by way of all those in between.
 spec fn Policy.can_follow<Value: Owned>(self, reduction: Reduction, kept: Kept<Value>) -> Bool {
   field = @fields.get(reduction.field) else return false
@@ -263,35 +294,6 @@ spec fn Policy.was_followed<Value: Owned + Copy, E>(
   before.fields.get(reduction.field) is some(was)
     and after.fields.get(reduction.field) is some(kept)
     and @is_result_of(reduction, was, kept, coarsen)
-}
-
-// Whether a field has gone from its stage in `before` to the one that's due, or else as near to it
-// as `coarsen` allows. Removal needs no calls, so nothing stops it.
-internal spec fn is_caught_up<Value: Owned + Copy, E>(
-  field: Field,
-  before: Record<Value>,
-  after: Record<Value>,
-  now: Moment,
-  coarsen: fn(Str, Str, Value) -> Value fails E,
-) -> Bool {
-  to = field.stage_due(before.stage_of(field), before.history(), before.date_of(field), now)
-  reached = after.stage_of(field)
-  reached == to
-    or (before.stage_of(field) <= reached < to
-      and to < field.stages.size
-      and is_stuck(field, after, coarsen))
-}
-
-// Whether `coarsen` fails on the value that a field has now, for the stage that comes next.
-internal spec fn is_stuck<Value: Owned + Copy, E>(
-  field: Field,
-  record: Record<Value>,
-  coarsen: fn(Str, Str, Value) -> Value fails E,
-) -> Bool {
-  kept = record.fields.get(field.name) else return false
-  stage = field.stages.get(record.stage_of(field) + 1) else return false
-  _ = coarsen(field.name, stage.name, kept.value) catch _ { return true }
-  false
 }
 
 // A record whose plan has been followed, as far as `coarsen` allows, has caught up in every field.
